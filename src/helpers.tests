@@ -1,0 +1,18 @@
+// Shorthand that the tests share.
+import ./series { Reading, Series, Value }
+
+pub fn minute(number: Int) -> Moment { Moment.epoch() + 1m * number }
+
+// Reads a value for each minute, as in "1 9 _ 9", where _ is a missing reading.
+pub fn by_minute(values: Str) -> Series {
+  var readings = List<Reading>()
+  for number, word in values.words().list() {
+    if word == "_" { continue }
+    readings.push(Reading {
+      at: minute(number),
+      value: Value.read(word) else panic("not a number"),
+    })
+  }
+
+  Series.new(readings) catch _ { panic("each minute has one reading") }
+}

@@ -1,0 +1,79 @@
+// A metric's readings, and their moving average.
+
+// Values are exact, so a metric that sits right on the threshold never drifts across it.
+pub type Value = Decimal(6)
+
+pub data Reading { at: Moment, value: Value }
+
+pub type Series { pub readonly readings: List<Reading> }
+  claim is_in_order(@readings)
+
+pub spec fn is_in_order(readings: [Reading]) -> Bool {
+  every later in 0..readings.size {
+    every earlier in 0..later { readings[earlier].at < readings[later].at }
+  }
+}
+
+// Two readings disagree about this moment, as when a file mixes several hosts.
+pub data Conflict { at: Moment }
+
+// Puts the readings in order, and drops exact repeats.
+pub fn Series.new(take unsorted: List<Reading>) -> Series {
+  unsorted.sort_by(reading => reading.at)
+  var readings = List<Reading>()
+  for reading in unsorted {
+    invariant is_in_order(readings)
+
+    if readings.last() is some(last) and reading.at <= last.at {
+      if reading != last { fail Conflict { at: reading.at } }
+    } else {
+      readings.push(reading)
+    }
+  }
+
+  Series { readings }
+}
+
+// An average that hasn't been divided yet. The total is in a Value's smallest units.
+pub data Mean { total: i128, count: Size } where count >= 1
+
+pub fn Mean.rounded(self) -> Value { Value.units(Int(@total / @count)) }
+
+// Says whether `mean` is the average of the newest reading in `past` and all others that are less
+// than `window` older.
+pub spec fn is_mean_of(mean: Mean, past: [Reading], window: Duration) -> Bool {
+  first = past.size - mean.count
+  first >= 0
+    and mean.total == past[first..].sum(reading => reading.value.units)
+    and (mean.count == 1 or past[past.size - 1].at - past[first].at < window)
+    and (first == 0 or past[past.size - 1].at - past[first - 1].at >= window)
+}
+
+// Returns the average at each reading. Nothing stands in for a reading that's missing.
+pub fn Series.means(self, window: Duration) -> List<Mean> {
+  claim result.size == @readings.size
+  claim every i in 0..result.size { is_mean_of(result[i], @readings[..i + 1], window) }
+
+  var means = List<Mean>(), first = 0, total = i128(0)
+  for newest, reading in @readings {
+    invariant means.size == newest and 0 <= first <= newest
+    invariant total == @readings[first..newest].sum(each => each.value.units)
+    invariant first == 0
+      or (first < newest and @readings[newest - 1].at - @readings[first - 1].at >= window)
+    invariant every i in 0..newest { is_mean_of(means[i], @readings[..i + 1], window) }
+
+    total += reading.value.units
+    while first < newest and reading.at - @readings[first].at >= window {
+      invariant 0 <= first <= newest
+      invariant total == @readings[first..newest + 1].sum(each => each.value.units)
+      invariant first == 0 or reading.at - @readings[first - 1].at >= window
+
+      total -= @readings[first].value.units
+      first += 1
+    }
+
+    means.push(Mean { total, count: newest + 1 - first })
+  }
+
+  means
+}
