@@ -1,4 +1,5 @@
 // Shorthand that the tests share.
+import ./rule { Rule }
 import ./series { Reading, Series, Value }
 
 pub fn minute(number: Int) -> Moment { Moment.epoch() + 1m * number }
@@ -16,3 +17,6 @@ pub fn by_minute(values: Str) -> Series {
 
   Series.new(readings) catch _ { panic("each minute has one reading") }
 }
+
+// Pages at the first reading above 5, on a series that has one each minute.
+pub const above_five = Rule { threshold: 5, window: 0s, hold: 0s, gap_after: 90s }

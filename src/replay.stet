@@ -1,0 +1,84 @@
+// Plays a series against a rule, one reading at a time, as a live monitor would have seen it.
+import ./rule { Phase, Rule }
+import ./series { Mean, Series, Value }
+
+// A stretch of time that includes `from`, but not `until`.
+pub data Span { from: Moment, until: Moment }
+
+pub fn Span.length(self) -> Duration { @until - @from }
+
+// What was known from one reading until the next, or until it went stale. Time that no sample
+// covers is a gap, and has no phase at all.
+pub data Sample { span: Span, value: Value, average: Value, phase: Phase }
+
+pub fn Sample.is_page(self) -> Bool { @phase == :firing(@span.from) }
+
+pub type Replay { pub readonly samples: List<Sample> }
+  claim is_in_order(@samples)
+
+pub spec fn is_in_order(samples: [Sample]) -> Bool {
+  every later in 0..samples.size {
+    samples[later].span.from <= samples[later].span.until
+      and every earlier in 0..later { samples[earlier].span.until <= samples[later].span.from }
+  }
+}
+
+// How long the breach at reading `i` has been seen to last, not counting gaps.
+spec fn lasted(series: Series, means: [Mean], rule: Rule, i: Int) -> Duration {
+  if not (0 < i < min(means.size, series.readings.size)) { return 0s }
+  if not rule.is_breached_by(means[i - 1]) { return 0s }
+  silence = series.readings[i].at - series.readings[i - 1].at
+  lasted(series, means, rule, i - 1) + if silence <= rule.gap_after { silence } else { 0s }
+}
+
+// The phase that the spec asks for at reading `i`.
+spec fn due_phase(series: Series, means: [Mean], rule: Rule, i: Int) -> Phase {
+  if not (0 <= i < min(means.size, series.readings.size)) { return :healthy }
+  if not rule.is_breached_by(means[i]) { return :healthy }
+  if due_phase(series, means, rule, i - 1) is :firing(paged_at) { return :firing(paged_at) }
+  so_far = lasted(series, means, rule, i)
+  if so_far >= rule.hold { :firing(series.readings[i].at) } else { :pending(so_far) }
+}
+
+// The time for which reading `i` is the latest, and isn't stale.
+fn current_span(series: Series, rule: Rule, i: Size) -> Span {
+  require i < series.readings.size
+  claim result.from == series.readings[i].at and result.until <= result.from + rule.gap_after
+
+  from = series.readings[i].at
+  stale_at = from + rule.gap_after
+  next = series.readings.get(i + 1) else return Span { from, until: stale_at }
+  Span { from, until: min(next.at, stale_at) }
+}
+
+pub fn Replay.new(series: Series, rule: Rule) -> Replay {
+  claim result.samples.size == series.readings.size
+  claim every i, sample in result.samples {
+    sample.span == current_span(series, rule, i)
+      and sample.phase == due_phase(series, series.means(rule.window), rule, i)
+  }
+
+  means = series.means(rule.window)
+  var samples = List<Sample>(), phase = Phase.healthy
+  samples.reserve(means.size)
+  for i, reading in series.readings {
+    invariant samples.size == i and is_in_order(samples)
+    invariant phase == due_phase(series, means, rule, i - 1)
+    invariant every done, sample in samples {
+      sample.span == current_span(series, rule, done)
+        and sample.phase == due_phase(series, means, rule, done)
+    }
+
+    silence = if i == 0 { 0s } else { reading.at - series.readings[i - 1].at }
+    phase = if rule.is_breached_by(means[i]) {
+      rule.continue_breach(phase, silence, reading.at)
+    } else {
+      :healthy
+    }
+
+    span = current_span(series, rule, i)
+    samples.push(Sample { span, value: reading.value, average: means[i].rounded(), phase })
+  }
+
+  Replay { samples }
+}

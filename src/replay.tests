@@ -1,0 +1,48 @@
+import ./helpers { above_five, by_minute, minute }
+
+// Returns a letter for each reading: . is healthy, w is waiting, P is a page and f is still firing.
+fn phases(values: Str, rule: Rule) -> Text {
+  Replay.new(by_minute(values), rule).samples
+    .map(sample => match sample.phase {
+      :healthy => "."
+      :pending(_) => "w"
+      :firing(_) => if sample.is_page() { "P" } else { "f" }
+    })
+    .join("")
+}
+
+test "one unbroken breach is one page" { expect phases("1 9 9 9 1 9", above_five) == ".Pff.P" }
+
+test "a breach has to last, and a healthy reading starts the wait again" {
+  expect phases("9 9 1 9 9 9 9", Rule { ..above_five, hold: 2m }) == "ww.wwPf"
+}
+
+test "a wider window smooths a spike away, and is late for a real rise" {
+  expect phases("1 1 9 1 1 9 9 9", Rule { ..above_five, window: 3m }) == "......Pf"
+}
+
+test "sitting on the threshold isn't a breach" {
+  on_the_line = Rule { ..above_five, threshold: 0.1, window: 3m, direction: each(:above, :below) }
+  expect phases("0.1 0.1 0.1 0.1", on_the_line) == "...."
+}
+
+test "an average that's over by less than the last decimal place is a breach" {
+  expect phases("5 5 5.000001", Rule { ..above_five, window: 3m }) == "..P"
+}
+
+test "a rule can watch for a drop, and a gap isn't one" {
+  expect phases("9 _ _ 9 1 1", Rule { ..above_five, direction: :below, window: 1m }) == "..Pf"
+}
+
+test "a gap doesn't end a breach" { expect phases("9 _ _ _ 9 1", above_five) == "Pf." }
+
+test "a gap neither restarts the wait nor counts toward it" {
+  expect phases("9 9 _ _ _ 9 9", Rule { ..above_five, hold: 2m }) == "wwwP"
+}
+
+test "a reading goes stale" {
+  expect Replay.new(by_minute("1 1 _ 1"), above_five).samples.map(sample => sample.span.length())
+    == [1m, 90s, 90s]
+}
+
+test "there may be no readings" { expect phases("", above_five) == "" }
