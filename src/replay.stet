@@ -1,4 +1,6 @@
 // Plays a series against a rule, one reading at a time, as a live monitor would have seen it.
+part replay_promises
+
 import ./rule { Phase, Rule }
 import ./series { Mean, Series, Value }
 

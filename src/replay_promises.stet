@@ -1,0 +1,58 @@
+// The harms that a replay can never do, stated without the steps of the rule.
+part of replay
+
+// Two series that agree up to some reading have the same average and phase there, whatever comes
+// after it.
+pub proof fn never_peeks(a: Series, b: Series, rule: Rule, i: Size) {
+  require i < a.readings.size, i < b.readings.size
+  require every seen in 0..=i { a.readings[seen] == b.readings[seen] }
+  claim a.means(rule.window)[i] == b.means(rule.window)[i]
+    and Replay.new(a, rule).samples[i].phase == Replay.new(b, rule).samples[i].phase
+
+  prove every seen in 0..=i { a.means(rule.window)[seen] == b.means(rule.window)[seen] } by {
+    same_mean(a, b, rule.window, seen)
+  }
+
+  same_phase(a, b, a.means(rule.window), b.means(rule.window), rule, i)
+}
+
+proof fn same_mean(a: Series, b: Series, window: Duration, i: Size) {
+  require i < a.readings.size, i < b.readings.size
+  require every seen in 0..=i { a.readings[seen] == b.readings[seen] }
+  claim a.means(window)[i] == b.means(window)[i]
+
+  prove a.readings[..i + 1] == b.readings[..i + 1]
+  prove a.means(window)[i].count == b.means(window)[i].count
+}
+
+proof fn same_phase(a: Series, b: Series, a_means: [Mean], b_means: [Mean], rule: Rule, i: Int) {
+  require i < a.readings.size, i < b.readings.size, i < a_means.size, i < b_means.size
+  require every seen in 0..=i {
+    a.readings[seen] == b.readings[seen] and a_means[seen] == b_means[seen]
+  }
+
+  claim lasted(a, a_means, rule, i) == lasted(b, b_means, rule, i)
+  claim due_phase(a, a_means, rule, i) == due_phase(b, b_means, rule, i)
+
+  if i >= 0 { same_phase(a, b, a_means, b_means, rule, i - 1) }
+}
+
+// Between any two pages there's a real reading whose average is healthy. A gap won't do.
+pub proof fn never_pages_twice(series: Series, rule: Rule, first: Size, second: Size) {
+  require first < second < series.readings.size
+  require every i in first..=second { rule.is_breached_by(series.means(rule.window)[i]) }
+  claim not (Replay.new(series, rule).samples[first].is_page()
+    and Replay.new(series, rule).samples[second].is_page())
+
+  keeps_firing(series, series.means(rule.window), rule, first, second)
+}
+
+proof fn keeps_firing(series: Series, means: [Mean], rule: Rule, first: Size, last: Size) {
+  require first <= last, last < series.readings.size, last < means.size
+  require every i in first..=last { rule.is_breached_by(means[i]) }
+  claim if due_phase(series, means, rule, first) is :firing(_) {
+    due_phase(series, means, rule, last) == due_phase(series, means, rule, first)
+  }
+
+  if first < last { keeps_firing(series, means, rule, first, last - 1) }
+}
