@@ -1,8 +1,11 @@
 // Shorthand that the tests share.
+import ./replay { Span }
 import ./rule { Rule }
 import ./series { Reading, Series, Value }
 
 pub fn minute(number: Int) -> Moment { Moment.epoch() + 1m * number }
+
+pub fn minutes(from: Int, until: Int) -> Span { Span { from: minute(from), until: minute(until) } }
 
 // Reads a value for each minute, as in "1 9 _ 9", where _ is a missing reading.
 pub fn by_minute(values: Str) -> Series {

@@ -9,6 +9,8 @@ pub data Span { from: Moment, until: Moment }
 
 pub fn Span.length(self) -> Duration { @until - @from }
 
+pub fn Span.overlaps(self, other: Span) -> Bool { @from < other.until and other.from < @until }
+
 // What was known from one reading until the next, or until it went stale. Time that no sample
 // covers is a gap, and has no phase at all.
 pub data Sample { span: Span, value: Value, average: Value, phase: Phase }
@@ -16,12 +18,25 @@ pub data Sample { span: Span, value: Value, average: Value, phase: Phase }
 pub fn Sample.is_page(self) -> Bool { @phase == :firing(@span.from) }
 
 pub type Replay { pub readonly samples: List<Sample> }
-  claim is_in_order(@samples)
+  claim is_in_order(@samples) and alerts_are_whole(@samples)
 
 pub spec fn is_in_order(samples: [Sample]) -> Bool {
   every later in 0..samples.size {
     samples[later].span.from <= samples[later].span.until
       and every earlier in 0..later { samples[earlier].span.until <= samples[later].span.from }
+  }
+}
+
+// An alert begins with its page, and then runs without a break in the samples.
+pub spec fn alerts_are_whole(samples: [Sample]) -> Bool {
+  every i, sample in samples {
+    if sample.phase is :firing(paged_at) {
+      if i > 0 and samples[i - 1].phase is :firing(_) {
+        samples[i - 1].phase == sample.phase and paged_at < samples[i - 1].span.until
+      } else {
+        paged_at == sample.span.from
+      }
+    }
   }
 }
 
@@ -64,7 +79,7 @@ pub fn Replay.new(series: Series, rule: Rule) -> Replay {
   var samples = List<Sample>(), phase = Phase.healthy
   samples.reserve(means.size)
   for i, reading in series.readings {
-    invariant samples.size == i and is_in_order(samples)
+    invariant samples.size == i and is_in_order(samples) and alerts_are_whole(samples)
     invariant phase == due_phase(series, means, rule, i - 1)
     invariant every done, sample in samples {
       sample.span == current_span(series, rule, done)
@@ -83,4 +98,30 @@ pub fn Replay.new(series: Series, rule: Rule) -> Replay {
   }
 
   Replay { samples }
+}
+
+// Returns the samples that say something about this time.
+pub fn Replay.during(self, span: Span) -> [Sample] {
+  (first, end) = @positions_during(span)
+  @samples[first..end]
+}
+
+pub fn Replay.positions_during(self, span: Span) -> (Size, Size) {
+  claim result.0 <= result.1 <= @samples.size
+  claim every i, sample in @samples { (result.0 <= i < result.1) == sample.span.overlaps(span) }
+
+  first = @samples.partition_point(sample => sample.span.until <= span.from)
+  end = @samples.partition_point(sample => sample.span.from < span.until)
+  (first, max(first, end))
+}
+
+// Says whether any of this time lies in a gap, or outside the recording.
+pub fn Replay.has_gap(self, span: Span) -> Bool {
+  var known_until = span.from
+  for sample in @during(span) {
+    if sample.span.from > known_until { return true }
+    known_until = sample.span.until
+  }
+
+  known_until < span.until
 }

@@ -1,4 +1,4 @@
-import ./helpers { above_five, by_minute, minute }
+import ./helpers { above_five, by_minute, minutes }
 
 // Returns a letter for each reading: . is healthy, w is waiting, P is a page and f is still firing.
 fn phases(values: Str, rule: Rule) -> Text {
@@ -46,3 +46,11 @@ test "a reading goes stale" {
 }
 
 test "there may be no readings" { expect phases("", above_five) == "" }
+
+test "a gap is found inside the recording, before it and after it" {
+  replay = Replay.new(by_minute("1 1 _ 1 1"), above_five)
+  expect not replay.has_gap(minutes(0, 2)) and not replay.has_gap(minutes(3, 5))
+  expect replay.has_gap(
+    each(minutes(0, 3), minutes(1, 4), minutes(-1, 1), minutes(4, 6), minutes(8, 9))
+  )
+}

@@ -1,0 +1,48 @@
+// Whether a replay caught an incident, and how late.
+import ./replay { Replay, Span }
+
+pub data Incident { span: Span, name: Text } where span.from < span.until
+
+pub type Outcome =
+  | caught(delay: Duration)
+  // The page came this long before the incident began, so it says nothing about detection.
+  | already_firing(lead: Duration)
+  | missed
+
+pub fn judge(replay: Replay, incident: Span) -> Outcome {
+  // It's caught just when the alert was firing during it.
+  claim (result is not :missed) == any sample in replay.samples {
+    sample.phase is :firing(_) and sample.span.overlaps(incident)
+  }
+
+  // It's flagged just when that alert had paged before it began.
+  claim (result is :already_firing(_)) == any sample in replay.samples {
+    sample.phase is :firing(paged_at)
+      and paged_at < incident.from
+      and sample.span.overlaps(incident)
+  }
+
+  // A delay is the time until a real page, and no page during the incident came sooner.
+  claim if result is :caught(delay) {
+    delay >= 0s
+      and (any sample in replay.samples {
+        sample.is_page() and sample.span.from - incident.from == delay
+      })
+      and every sample in replay.samples {
+        if sample.is_page() and sample.span.overlaps(incident) {
+          sample.span.from - incident.from >= delay
+        }
+      }
+  }
+
+  (first, end) = replay.positions_during(incident)
+  for i in first..end {
+    invariant every earlier in first..i { replay.samples[earlier].phase is not :firing(_) }
+
+    :firing(paged_at) = replay.samples[i].phase else continue
+    if paged_at < incident.from { return :already_firing(incident.from - paged_at) }
+    return :caught(paged_at - incident.from)
+  }
+
+  :missed
+}
