@@ -1,0 +1,129 @@
+// What a rule would have meant for whoever was on call.
+import zone { Zone }
+import ./night { Night }
+import ./replay { Replay }
+import ./verdict { Incident, Outcome, judge }
+
+pub type PageKind =
+  | catch_of_incident
+  // Its alert fired during an incident that an earlier page had already caught.
+  | repeat
+  | needless
+
+pub data Page { at: Moment, kind: PageKind, is_at_night: Bool }
+
+pub data Score {
+  // There's one for each incident, in their order.
+  outcomes: List<Outcome>,
+  pages: List<Page>,
+  firing_time: Duration,
+  // All the time that has data. Gaps are in neither of these.
+  known_time: Duration,
+}
+
+// Says whether the alert that paged at this time was firing during the incident.
+spec fn fired_during(replay: Replay, paged_at: Moment, incident: Incident) -> Bool {
+  any sample in replay.samples {
+    sample.phase == :firing(paged_at) and sample.span.overlaps(incident.span)
+  }
+}
+
+// Returns the time of each page whose alert fired during some incident.
+fn needed_pages(replay: Replay, incidents: [Incident]) -> Set<Moment> {
+  claim every at: Moment {
+    result.has(at) == any incident in incidents { fired_during(replay, at, incident) }
+  }
+
+  var needed = Set<Moment>()
+  for done, incident in incidents {
+    invariant every at: Moment {
+      needed.has(at) == any each in incidents[..done] { fired_during(replay, at, each) }
+    }
+
+    add_alerts(edit needed, replay, incident)
+  }
+
+  needed
+}
+
+fn add_alerts(edit paged: Set<Moment>, replay: Replay, incident: Incident) {
+  claim every at: Moment {
+    paged.has(at) == ((old paged).has(at) or fired_during(replay, at, incident))
+  }
+
+  (first, end) = replay.positions_during(incident.span)
+  for i in first..end {
+    invariant every at: Moment {
+      paged.has(at)
+        == ((old paged).has(at)
+          or any done in first..i { replay.samples[done].phase == :firing(at) })
+    }
+
+    if replay.samples[i].phase is :firing(paged_at) { _ = paged.add(paged_at) }
+  }
+}
+
+// Returns the time of each page that caught an incident.
+fn catching_pages(incidents: [Incident], outcomes: [Outcome]) -> Set<Moment> {
+  var catching = Set<Moment>()
+  for i, outcome in outcomes {
+    match outcome {
+      :caught(delay) => _ = catching.add(incidents[i].span.from + delay)
+      :already_firing(lead) => _ = catching.add(incidents[i].span.from - lead)
+      :missed => {}
+    }
+  }
+
+  catching
+}
+
+pub fn Score.new(replay: Replay, incidents: [Incident], night: Night, local: Zone) -> Score {
+  claim result.outcomes == incidents.map(incident => judge(replay, incident.span))
+  claim result.pages.size == replay.samples.count(sample => sample.is_page())
+  claim every page in result.pages {
+    (page.kind is :needless)
+      == not any incident in incidents { fired_during(replay, page.at, incident) }
+  }
+
+  outcomes = incidents.map(incident => judge(replay, incident.span))
+  needed = needed_pages(replay, incidents)
+  catching = catching_pages(incidents, outcomes)
+  var pages = List<Page>(), firing_time = 0s, known_time = 0s
+  for sample in replay.samples {
+    known_time += sample.span.length()
+    if sample.phase is :firing(_) { firing_time += sample.span.length() }
+    if not sample.is_page() { continue }
+
+    at = sample.span.from
+    kind: PageKind = if not needed.has(at) {
+      :needless
+    } else if catching.has(at) {
+      :catch_of_incident
+    } else {
+      :repeat
+    }
+
+    pages.push(Page { at, kind, is_at_night: night.has(local.to_local(at).time) })
+  }
+
+  Score { outcomes, pages, firing_time, known_time }
+}
+
+pub fn Score.missed(self) -> Int { @outcomes.count(outcome => outcome is :missed) }
+pub fn Score.caught(self) -> Int { @outcomes.size - @missed() }
+
+pub fn Score.already_firing(self) -> Int {
+  @outcomes.count(outcome => outcome is :already_firing(_))
+}
+
+pub fn Score.repeats(self) -> Int { @pages.count(page => page.kind is :repeat) }
+pub fn Score.needless(self) -> Int { @pages.count(page => page.kind is :needless) }
+
+pub fn Score.needless_at_night(self) -> Int {
+  @pages.count(page => page.kind is :needless and page.is_at_night)
+}
+
+// An alert that was already firing has no delay, so it can't flatter this.
+pub fn Score.worst_delay(self) -> Duration? {
+  @outcomes.filter_map(outcome => if outcome is :caught(delay) { delay } else { none }).max()
+}
