@@ -1,7 +1,11 @@
 // Shorthand that the tests share.
+import zone { Zone }
+import ./input { Recording }
 import ./replay { Span }
 import ./rule { Rule }
 import ./series { Reading, Series, Value }
+import ./study { Study }
+import ./verdict { Incident }
 
 pub fn minute(number: Int) -> Moment { Moment.epoch() + 1m * number }
 
@@ -23,3 +27,16 @@ pub fn by_minute(values: Str) -> Series {
 
 // Pages at the first reading above 5, on a series that has one each minute.
 pub const above_five = Rule { threshold: 5, window: 0s, hold: 0s, gap_after: 90s }
+
+// Each incident is given by the minutes at which it starts and ends.
+pub fn study_of(values: Str, incidents: [(Int, Int)]) -> Study {
+  span = minutes(0, values.words().count())
+  Study {
+    recording: Recording { name: "load", series: by_minute(values), span, interval: 1m },
+    incidents: incidents.map(((from, until)) => Incident {
+      span: minutes(from, until),
+      name: "Outage {from}",
+    }),
+    local: Zone.new_utc(),
+  }
+}

@@ -1,0 +1,130 @@
+// Reads the CSV files of readings and incidents.
+import csv
+import time
+import zone { Zone }
+import ./replay { Span }
+import ./series { Reading, Series, Value }
+import ./verdict { Incident }
+
+pub data Recording {
+  // The heading of the values' column.
+  name: Text,
+  series: Series,
+  // From the first row to the end of the last one, even if those have no value.
+  span: Span,
+  // The usual time from one row to the next.
+  interval: Duration,
+}
+
+pub data Problem { message: Text }
+
+fn problem_at(line: Size, message: Str) -> Problem { Problem { message: "line {line}: {message}" } }
+
+// As seconds, a Unix time this large would be after the year 5000, so it's taken as milliseconds.
+const first_unix_ms = 100_000_000_000.0
+
+// Exports write these where they have no reading.
+const no_value: List<Text> = ["", "nan", "null", "none", "na", "n/a", "-"]
+
+// A time with no offset is local. If the clocks went back and it came twice, it's the first of the
+// two that's after `previous`.
+fn parse_time(cell: Str, local: Zone, previous: Moment?, line: Size) -> Moment {
+  unreadable = "expected a time such as 2026-03-02T09:30:00Z, or Unix seconds"
+  if cell.to_float() is some(number) {
+    ms = if number < first_unix_ms { number * 1000.0 } else { number }
+    return Moment.from_ms(
+      ms.round().to_int(0, time.max_millis) else fail problem_at(line, unreadable)
+    )
+  }
+
+  parsed = zone.parse_iso8601(cell) else fail problem_at(line, unreadable)
+  match parsed.moment_in(local) {
+    :unique(at) => at
+    :ambiguous(first, second) => if previous is some(at) and first <= at { second } else { first }
+    :skipped(_, _) =>
+      fail problem_at(line, "the clocks skipped this time, so add its offset, or set TZ")
+  }
+}
+
+// Places after the sixth are rounded.
+pub fn parse_value(text: Str) -> Value? {
+  Value.read(text) else Value.from_float(try text.to_float(), :half_even)
+}
+
+// Passes on each row's line number and cells, and returns the header, which is a first row with no
+// digit in its first cell.
+fn each_row(text: Str, handle: fn(Size, [Text]) fails Problem) -> List<Text> {
+  var reader = csv.reader(text, csv.guess_separator(text)), header = List<Text>(), is_first = true
+  loop {
+    has_row = reader.next() catch e { fail Problem { message: "{e}" } }
+    if not has_row { return header }
+    if reader.row.all(cell => cell.is_blank()) { continue }
+
+    if is_first
+        and not reader.row[0].bytes.any(byte => byte.is_digit())
+        and not reader.row[0].is_blank() {
+      header = reader.row
+    } else {
+      handle(reader.line, reader.row)
+    }
+
+    is_first = false
+  }
+}
+
+// The median, so that neither gaps nor bursts sway it. With just one row, it's a minute.
+fn usual_interval(sorted_times: [Moment]) -> Duration {
+  var intervals = List<Duration>()
+  for i in 1..sorted_times.size { intervals.push(sorted_times[i] - sorted_times[i - 1]) }
+  if intervals.is_empty() { return 1m }
+  intervals.sort()
+  intervals[(intervals.size - 1) / 2]
+}
+
+pub fn parse_readings(text: Str, local: Zone) -> Recording {
+  var readings = List<Reading>(), times = List<Moment>()
+  header = each_row(text, (line, cells) => {
+    [when, amount] = cells else fail problem_at(line, "expected two columns, a time and a value")
+    at = parse_time(when.trim(), local, times.last(), line)
+    times.push(at)
+    if parse_value(amount.trim()) is some(value) {
+      readings.push(Reading { at, value })
+    } else if not no_value.has(amount.trim().lower_ascii()) {
+      fail problem_at(line, "expected a number within 9.2e12 of zero, or nothing for no reading")
+    }
+  })
+
+  if readings.is_empty() { fail Problem { message: "it has no readings" } }
+  series = Series.new(readings) catch conflict {
+    fail Problem { message: "it has two different values for {conflict.at}" }
+  }
+
+  times.sort()
+  times.dedup()
+  interval = usual_interval(times)
+  span = Span { from: times[0], until: times[times.size - 1] + interval }
+  Recording { name: (header.get(1) else "value").trim(), series, span, interval }
+}
+
+// Returns the incidents in the order that they began.
+pub fn parse_incidents(text: Str, local: Zone) -> List<Incident> {
+  var incidents = List<Incident>()
+  _ = each_row(text, (line, cells) => {
+    [start, end, ..] =
+      cells else fail problem_at(line, "expected a start, an end and perhaps a name")
+    from = parse_time(start.trim(), local, none, line)
+    until = parse_time(end.trim(), local, from, line)
+    if until <= from {
+      fail problem_at(line, "an incident has to end after it starts")
+    }
+
+    name = cells[2..].join(",")
+    incidents.push(Incident {
+      span: Span { from, until },
+      name: if name.is_blank() { "(line {line})" } else { name.trim() },
+    })
+  })
+
+  incidents.sort_by(incident => incident.span.from)
+  incidents
+}

@@ -1,0 +1,84 @@
+import ./helpers { minute, minutes }
+
+fn berlin() -> Zone {
+  zone.parse_posix("CET-1CEST,M3.5.0,M10.5.0/3") else panic("that's a zone")
+}
+
+fn listed(text: Str) -> List<Text> {
+  parse_readings(text, berlin()).series.readings
+    .map(each => "{zone.format("%FT%T%.fZ", each.at)} {each.value.text().without_trailing_zeros()}")
+}
+
+fn refusal(text: Str) -> Text {
+  _ = parse_readings(text, berlin()) catch e { return e.message }
+  "accepted"
+}
+
+test "a time can be ISO, local, or Unix seconds or milliseconds" {
+  when = each(
+    "2026-03-02T09:30:00Z",
+    "2026-03-02T04:30-05:00",
+    "2026-03-02 10:30",
+    "1772443800",
+    "1772443800000",
+  )
+  expect listed("{when},1.5") == ["2026-03-02T09:30:00Z 1.5"]
+}
+
+test "a header names the metric, and a spreadsheet's habits are fine" {
+  recording = parse_readings("\u{feff}Time; Load \r\n120; 2e3\r\n;\r\n60;0.12345678\r\n", berlin())
+  expect recording.name == "Load"
+  expect recording.series.readings
+    == [Reading { at: minute(1), value: 0.123457 }, Reading { at: minute(2), value: 2000 }]
+}
+
+test "a row with no value isn't a reading, but still shows when one was due" {
+  recording = parse_readings("0,\n60,4\n120,NaN\n180,4\n240,null\n", berlin())
+  expect recording.series.readings.map(reading => reading.at) == [minute(1), minute(3)]
+  expect recording.interval == 1m and recording.span == minutes(0, 5)
+}
+
+test "local times follow the file's order through the hour that comes twice" {
+  expect listed("2026-10-25 02:00,1\n2026-10-25 02:30,2\n2026-10-25 02:00,3\n2026-10-25 02:30,4")
+    == [
+      "2026-10-25T00:00:00Z 1",
+      "2026-10-25T00:30:00Z 2",
+      "2026-10-25T01:00:00Z 3",
+      "2026-10-25T01:30:00Z 4",
+    ]
+}
+
+test "a bad row is refused, with its line" {
+  expect refusal("0,1\n60,{each("high", "inf", "1e13", "5%")}")
+    .starts_with("line 2: expected a number")
+  expect refusal("0,1\n\n{each("soon", "-5", "1e30", "nan")},1")
+    .starts_with("line 3: expected a time")
+  expect refusal("2026-13-01,1\n60,1").starts_with("line 1: expected a time")
+  expect refusal("0,1\n60,1,5").starts_with("line 2: expected two columns")
+  expect refusal("2026-03-29 02:30,1").starts_with("line 1: the clocks skipped")
+}
+
+test "a file needs readings, and they mustn't disagree" {
+  expect refusal(each("", "time,value\n", "0,\n")) == "it has no readings"
+  expect refusal("60,1\n60,2") == "it has two different values for 1970-01-01T00:01:00.000Z"
+}
+
+test "incidents are sorted, and may have no name" {
+  expect parse_incidents("start,end,name\n300,360\n60,120,\"Disk full, again\"\n", berlin()) == [
+    Incident { span: minutes(1, 2), name: "Disk full, again" },
+    Incident { span: minutes(5, 6), name: "(line 2)" },
+  ]
+  expect parse_incidents("", berlin()).is_empty()
+}
+
+test "an incident has to end after it starts" {
+  expect parse_incidents(each("60,60", "60,0"), berlin()) fails Problem {
+    message: "line 1: an incident has to end after it starts",
+  }
+}
+
+test "no text makes a parser panic" (cells: List<(Text, Text)>) {
+  text = cells.map(((first, second)) => "{first},{second}").join("\n")
+  _ = refusal(text)
+  _ = parse_incidents(text, berlin()) catch _ { [] }
+}
