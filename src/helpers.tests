@@ -1,6 +1,8 @@
 // Shorthand that the tests share.
 import zone { Zone }
+import ./app { App }
 import ./input { Recording }
+import ./night { usual_night }
 import ./replay { Span }
 import ./rule { Rule }
 import ./series { Reading, Series, Value }
@@ -39,4 +41,8 @@ pub fn study_of(values: Str, incidents: [(Int, Int)]) -> Study {
     }),
     local: Zone.new_utc(),
   }
+}
+
+pub fn app_of(values: Str, incidents: [(Int, Int)]) -> App {
+  App.new(study_of(values, incidents), above_five, 1, usual_night)
 }

@@ -1,0 +1,51 @@
+// How numbers, rules and outcomes are put into words.
+import ./rule { Rule }
+import ./series { Value }
+import ./verdict { Outcome }
+
+pub fn number(value: Value) -> Text { value.text().without_trailing_zeros() }
+
+// Writes it exactly, as in 1h30m.
+pub fn duration(length: Duration) -> Text {
+  var text = "", rest = length
+  for (unit, letter) in [(24h, "d"), (1h, "h"), (1m, "m")] {
+    if rest >= unit { text.add("{rest / unit}{letter}") }
+    rest = rest % unit
+  }
+
+  if rest > 0s or text.is_empty() { text.add("{rest}") }
+  text
+}
+
+// Leaves off the units that are too small to matter.
+pub fn rough_duration(length: Duration) -> Text {
+  unit = if length >= 24h {
+    1h
+  } else if length >= 1h {
+    1m
+  } else if length >= 1s {
+    1s
+  } else {
+    1us
+  }
+
+  duration(length - length % unit)
+}
+
+pub fn rule_sentence(rule: Rule) -> Text {
+  measure = if rule.window == 0s { "a reading" } else { "the {duration(rule.window)} average" }
+  wait = if rule.hold == 0s { "" } else { " for {duration(rule.hold)}" }
+  "page when {measure} is {rule.direction.name} {number(rule.threshold)}{wait}"
+}
+
+pub fn outcome_words(outcome: Outcome) -> Text {
+  match outcome {
+    :caught(delay) => "{rough_duration(delay)} late"
+    :already_firing(_) => "already firing"
+    :missed => "missed"
+  }
+}
+
+expect duration(0s) == "0s" and duration(90m) == "1h30m" and duration(49h + 1500ms) == "2d1h1.5s"
+expect rough_duration(1h + 61s) == "1h1m" and rough_duration(61500ms) == "1m1s"
+expect rough_duration(250ms) == "250ms"
