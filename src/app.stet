@@ -1,17 +1,14 @@
 // The state of the tuner, and what the user can do to it. It knows nothing about the screen.
-import time
 import ./night { Night }
+import ./replay { Span }
 import ./rule { Length, Rule }
 import ./series { Value }
 import ./study { Study, Trial }
+import ./words
 
 // The windows and holds that the keys step through, after 0s.
-const lengths = parse_lengths("1s 2s 5s 10s 15s 30s 1m 2m 3m 4m 5m 6m 8m 10m 12m 15m 20m 30m 45m")
-  + parse_lengths("1h 90m 2h 3h 4h 6h 12h 1d 2d 3d 7d 14d 30d")
-
-fn parse_lengths(text: Str) -> List<Duration> {
-  text.words().map(word => time.parse_duration(word) else panic("that's a duration"))
-}
+const lengths = words.durations("1s 2s 5s 10s 15s 30s 1m 2m 3m 4m 5m 6m 8m 10m 12m 15m 20m 30m 45m")
+  + words.durations("1h 90m 2h 3h 4h 6h 12h 1d 2d 3d 7d 14d 30d")
 
 pub type Way = forward | back
 
@@ -22,11 +19,14 @@ pub data App {
   current: Frozen<Trial>,
   // How far one press moves the threshold.
   step: Value,
+  // The time that the chart shows.
+  view: Span,
 }
 
 pub fn App.new(take study: Study, rule: Rule, step: Value, night: Night) -> App {
   current = Frozen.of(Trial.new(study, rule, night))
-  App { study: Frozen.of(study), night, current, step }
+  view = study.span()
+  App { study: Frozen.of(study), night, current, step, view }
 }
 
 pub fn App.rule(self) -> Rule { @current.rule }

@@ -9,6 +9,17 @@ pub data Span { from: Moment, until: Moment }
 
 pub fn Span.length(self) -> Duration { @until - @from }
 
+// Returns one of `count` equal parts, which together cover it exactly.
+pub fn Span.part(self, index: Int, count: Int) -> Span {
+  require 0 <= index < count
+
+  micros = i128(@length().micros())
+  Span {
+    from: @from + 1us * Int(micros * index / count),
+    until: @from + 1us * Int(micros * (index + 1) / count),
+  }
+}
+
 pub fn Span.overlaps(self, other: Span) -> Bool { @from < other.until and other.from < @until }
 
 // What was known from one reading until the next, or until it went stale. Time that no sample

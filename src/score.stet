@@ -1,7 +1,7 @@
 // What a rule would have meant for whoever was on call.
 import zone { Zone }
 import ./night { Night }
-import ./replay { Replay }
+import ./replay { Replay, Span }
 import ./verdict { Incident, Outcome, judge }
 
 pub type PageKind =
@@ -107,6 +107,11 @@ pub fn Score.new(replay: Replay, incidents: [Incident], night: Night, local: Zon
   }
 
   Score { outcomes, pages, firing_time, known_time }
+}
+
+pub fn Score.pages_during(self, span: Span) -> [Page] {
+  later = @pages[@pages.partition_point(page => page.at < span.from)..]
+  later[..later.partition_point(page => page.at < span.until)]
 }
 
 pub fn Score.missed(self) -> Int { @outcomes.count(outcome => outcome is :missed) }

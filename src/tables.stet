@@ -7,19 +7,19 @@ import ./styles
 import ./verdict { Incident }
 import ./words
 
-const total_title_width = 16
+const total_title_width = 17
 const total_width = 8
 const outcome_width = 17
 
 table Total      | title: Str {
-  caught         | "Caught"
-  already_firing | " already firing"
-  missed         | "Missed"
-  worst_delay    | "Worst delay"
-  needless       | "Needless pages"
-  at_night       | " at night"
-  repeats        | "Repeat pages"
-  firing         | "Time firing"
+  caught         | "▲ Caught"
+  already_firing | "   already firing"
+  missed         | "  Missed"
+  worst_delay    | "  Worst delay"
+  needless       | "! Needless pages"
+  at_night       | "☾  at night"
+  repeats        | "△ Repeat pages"
+  firing         | "━ Time firing"
 }
 
 // A row of headings, and one for each total.

@@ -2,6 +2,7 @@
 import extra/term_ui as ui
 import extra/tui { Run }
 import ./app { App }
+import ./chart
 import ./styles
 import ./tables
 import ./words
@@ -10,7 +11,7 @@ import ./words
 pub fn show(edit app: App) {
   handle_keys(edit app)
   settings(app)
-  ui.spacer()
+  ui.canvas((edit frame) => chart.draw(edit frame, app))
   ui.canvas(height: :fixed(tables.min_height), (edit frame) => tables.draw(edit frame, app))
 }
 

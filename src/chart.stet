@@ -1,0 +1,156 @@
+// The chart. From the top, it has a lane of incidents, the plot, a lane of gaps, a lane of pages
+// and the times. A column can cover hours, so a lane marks it if anything at all happens in it.
+import extra/tui { Frame, Style }
+import ./app { App }
+import ./plot { Range, Scale }
+import ./replay { Span }
+import ./score { Page }
+import ./series { Value }
+import ./study { Trial }
+import ./styles
+import ./words
+
+// The room for the labels on the left.
+const margin = 9
+
+// The room for each label on the time axis.
+const tick_width = 14
+
+const tick_units = words.durations("1s 5s 15s 1m 5m 15m 30m 1h 3h 6h 12h 1d 2d 7d 14d 30d 90d 365d")
+
+pub fn draw(edit frame: Frame, app: App) {
+  (columns, plot_rows) = (frame.columns - margin, frame.rows - 4)
+  if columns < 1 or plot_rows < 1 {
+    return frame.put(0, 0, "The chart needs a larger window.", styles.doubtful)
+  }
+
+  slots = List.filled_by(columns, column => app.view.part(column, columns))
+  draw_incidents(edit frame, app, slots)
+  draw_plot(edit frame, app, slots, plot_rows)
+  draw_gaps(edit frame, plot_rows + 1, app.current.value, slots)
+  draw_pages(edit frame, plot_rows + 2, "pages", app.current.value, slots)
+  draw_times(edit frame, frame.rows - 1, app, slots)
+}
+
+fn put_label(edit frame: Frame, row: Int, text: Str, style: Style = styles.quiet) {
+  frame.put(0, row, " ".repeat(margin), style)
+  frame.put(margin - 1 - tui.display_width(text), row, text, style)
+}
+
+fn draw_incidents(edit frame: Frame, app: App, slots: [Span]) {
+  put_label(edit frame, 0, "incident")
+  for i, incident in app.study.incidents {
+    first = slots.find_where(slot => slot.overlaps(incident.span)) else continue
+    width = slots.count(slot => slot.overlaps(incident.span))
+    style = Style { ..styles.of_outcome(app.current.score.outcomes[i]), background: styles.shade }
+
+    // A number that doesn't fit would make its incident look longer than it was.
+    number = "{i + 1}"
+    text = if number.size <= width {
+      number + "━".repeat(width - number.size)
+    } else {
+      "━".repeat(width)
+    }
+
+    frame.put(margin + first, 0, text, style)
+  }
+}
+
+fn draw_plot(edit frame: Frame, app: App, slots: [Span], rows: Size) {
+  replay = app.current.replay
+  threshold = app.rule().threshold
+  range = plot.range_during(replay, app.view, Range { low: threshold, high: threshold })
+  scale = Scale { range, rows }
+  for column, slot in slots {
+    is_shaded = app.study.incidents.any(incident => incident.span.overlaps(slot))
+    background: tui.Color = if is_shaded { styles.shade } else { :usual }
+    filler = if replay.during(slot).is_empty() { "░" } else { " " }
+    x = margin + column
+    for row in 1..=rows {
+      frame.put(x, row, filler, Style { ..styles.reading, background })
+    }
+
+    frame.put(x, 1 + scale.row(threshold), scale.level_line(threshold), Style {
+      ..styles.setting,
+      background,
+    })
+
+    plot.draw_column(edit frame, (x, 1), replay, slot, scale, background)
+  }
+
+  put_value(edit frame, scale, range.low, styles.quiet)
+  put_value(edit frame, scale, range.high, styles.quiet)
+  put_value(edit frame, scale, threshold, styles.setting)
+}
+
+fn put_value(edit frame: Frame, scale: Scale, value: Value, style: Style) {
+  put_label(edit frame, 1 + scale.row(value), words.short_number(value), style)
+}
+
+fn draw_gaps(edit frame: Frame, row: Int, trial: Trial, slots: [Span]) {
+  put_label(edit frame, row, "gaps ░")
+  for column, slot in slots {
+    (mark, style) = if trial.replay.has_gap(slot) {
+      ("░", styles.doubtful)
+    } else {
+      ("─", styles.quiet)
+    }
+
+    frame.put(margin + column, row, mark, style)
+  }
+}
+
+// Where pages share a column, the one that's latest in this table is shown.
+table PageMark | symbol: Str | style: Style {
+  repeat       | "△"         | styles.doubtful
+  caught       | "▲"         | styles.good
+  needless     | "!"         | styles.doubtful
+  at_night     | "☾"         | styles.bad
+}
+
+fn mark_of(page: Page) -> PageMark {
+  match page.kind {
+    :repeat => :repeat
+    :catch_of_incident => :caught
+    :needless => if page.is_at_night { :at_night } else { :needless }
+  }
+}
+
+fn draw_pages(edit frame: Frame, row: Int, label: Str, trial: Trial, slots: [Span]) {
+  put_label(edit frame, row, label)
+  for column, slot in slots {
+    if trial.score.pages_during(slot).max_by(page => Int(mark_of(page))) is some(page) {
+      frame.put(margin + column, row, mark_of(page).symbol, mark_of(page).style)
+    } else if trial.replay.during(slot).any(sample => sample.phase is :firing(_)) {
+      frame.put(margin + column, row, "━", styles.firing)
+    }
+  }
+}
+
+fn draw_times(edit frame: Frame, row: Int, app: App, slots: [Span]) {
+  local = app.study.local
+  put_label(edit frame, row, tui.truncate(local.format("%Z", app.view.from), margin - 1))
+  room = slots[0].length() * tick_width
+  unit = tick_units.first_where(each => each >= room) else room
+  pattern = if unit >= 720h {
+    "%F"
+  } else if unit >= 24h {
+    "%b %d"
+  } else if unit >= 1m {
+    "%b %d %H:%M"
+  } else {
+    "%T"
+  }
+
+  var free_from = 0
+  for column, slot in slots {
+    // A tick falls on a round time by the local clock.
+    since_epoch = slot.from - Moment.epoch() + 1s * local.offset_at(slot.from).seconds
+    tick = slot.from + 1us * (-since_epoch.micros()).floor_mod(unit.micros())
+    if tick >= slot.until or column < free_from { continue }
+
+    label = local.format(pattern, tick)
+    free_from = column + label.size + 2
+    if free_from - 1 <= slots.size { frame.put(margin + column, row, "╵{label}", styles.quiet) }
+  }
+}
