@@ -1,9 +1,12 @@
 // The state of the tuner, and what the user can do to it. It knows nothing about the screen.
+part navigation
+
 import ./night { Night }
 import ./replay { Span }
 import ./rule { Length, Rule }
 import ./series { Value }
 import ./study { Study, Trial }
+import ./verdict { Outcome }
 import ./words
 
 // The windows and holds that the keys step through, after 0s.
@@ -11,6 +14,9 @@ const lengths = words.durations("1s 2s 5s 10s 15s 30s 1m 2m 3m 4m 5m 6m 8m 10m 1
   + words.durations("1h 90m 2h 3h 4h 6h 12h 1d 2d 3d 7d 14d 30d")
 
 pub type Way = forward | back
+
+// What the user last jumped to.
+pub type Focus = nothing | incident(Size) | page(Moment)
 
 // The state is copied at each key, so the large parts are shared.
 pub data App {
@@ -21,6 +27,9 @@ pub data App {
   step: Value,
   // The time that the chart shows.
   view: Span,
+  focus: Focus = :nothing,
+  // A message that stays until the next key.
+  notice: Text = "",
 }
 
 pub fn App.new(take study: Study, rule: Rule, step: Value, night: Night) -> App {

@@ -1,4 +1,4 @@
-import ./helpers { app_of }
+import ./helpers { app_of, minutes }
 
 test "the threshold moves by a step that can be made finer, down to the last place" {
   var app = app_of("1 9", [])
@@ -30,4 +30,30 @@ test "windows and holds skip lengths that are too short to matter, and stop at e
   }
 
   expect (app.rule().window, app.rule().hold) == (0s, 720h)
+}
+
+test "zooming and panning stay inside the study" {
+  var app = app_of("1 ".repeat(120), [])
+  app.zoom(:forward)
+  expect app.view == minutes(30, 90)
+  app.pan(:back)
+  expect app.view == minutes(15, 75)
+
+  for _ in 0..9 { app.zoom(:forward) }
+  for _ in 0..99 { app.pan(:forward) }
+  expect app.view == minutes(105, 120)
+  for _ in 0..9 { app.zoom(:back) }
+  expect app.view == minutes(0, 120)
+}
+
+test "jumps visit every miss and go round, even if two begin together" {
+  var app = app_of("9 " + "1 ".repeat(500), [(0, 1), (200, 210), (200, 220), (400, 410)])
+  var visited = List<Focus>()
+  for way in [Way.forward, :forward, :forward, :forward, :back] {
+    app.jump_to_miss(way)
+    visited.push(app.focus)
+  }
+
+  expect visited == [:incident(1), :incident(2), :incident(3), :incident(1), :incident(3)]
+  expect app.view == minutes(375, 435)
 }

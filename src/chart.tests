@@ -42,7 +42,8 @@ test "one lost reading, one spike and one short incident each show in a whole da
   expect frame.runs()[1].any(run => run.style.color == styles.firing.color)
 }
 
-test "no size and no value makes it panic" {
+test "it draws any values, at any size that has room" {
   app = app_of(each("5", "5 5", "-9000000000000 _ 9000000000000"), [(-1_000_000_000, 1)])
-  _ = chart_of(app, each(-9, 0, 1, 80), each(0, 4, 5, 30))
+  (columns, rows) = (each(-9, 0, 1, 80), each(0, 4, 5, 30))
+  expect chart_of(app, columns, rows).text().contains("gaps") == (columns > 0 and rows > 4)
 }

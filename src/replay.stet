@@ -8,6 +8,7 @@ import ./series { Mean, Series, Value }
 pub data Span { from: Moment, until: Moment }
 
 pub fn Span.length(self) -> Duration { @until - @from }
+pub fn Span.middle(self) -> Moment { @from + @length() / 2 }
 
 // Returns one of `count` equal parts, which together cover it exactly.
 pub fn Span.part(self, index: Int, count: Int) -> Span {

@@ -55,27 +55,29 @@ fn draw_totals(edit frame: Frame, app: App) {
   }
 }
 
+// A list that's too long scrolls, to keep the incident that has the focus in its middle.
+fn visible_incidents(app: App, rows: Size) -> (Size, Size) {
+  count = app.study.incidents.size
+  middle = if app.focus is :incident(i) { i } else { 0 }
+  first = max(min(middle - rows / 2, count - rows), 0)
+  (first, min(first + rows, count))
+}
+
 fn draw_incidents(edit frame: Frame, app: App, left: Int) {
-  incidents = app.study.incidents
+  count = app.study.incidents.size
+  (first, end) = visible_incidents(app, max(frame.rows - 1, 0))
   outcome_column = min(frame.columns - outcome_width, left + 48)
-  frame.put(
-    left,
-    0,
-    if incidents.is_empty() { "No incidents are listed" } else { "Incident" },
-    styles.quiet,
-  )
+  heading = if end - first == count { "Incidents" } else { "{first + 1}-{end} of {count}" }
+  frame.put(left, 0, if count == 0 { "No incidents" } else { heading }, styles.quiet)
   frame.put(outcome_column, 0, "now", styles.quiet)
-  for i, incident in incidents.first_items(max(frame.rows - 1, 0)) {
+  for i in first..end {
+    (incident, row) = (app.study.incidents[i], i - first + 1)
     title = tui.truncate("{i + 1} {incident.name}", max(outcome_column - left - 1, 0))
-    frame.put(left, i + 1, title, styles.plain)
+    frame.put(left, row, title, Style { reverse: app.focus == :incident(i) })
 
     outcome = app.current.score.outcomes[i]
-    frame.put(
-      outcome_column,
-      i + 1,
-      words.outcome_words(outcome) + gap_note(app.current.value, incident),
-      styles.of_outcome(outcome),
-    )
+    text = words.outcome_words(outcome) + gap_note(app.current.value, incident)
+    frame.put(outcome_column, row, text, styles.of_outcome(outcome))
   }
 }
 

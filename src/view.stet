@@ -3,6 +3,7 @@ import extra/term_ui as ui
 import extra/tui { Run }
 import ./app { App }
 import ./chart
+import ./details
 import ./styles
 import ./tables
 import ./words
@@ -12,12 +13,25 @@ pub fn show(edit app: App) {
   handle_keys(edit app)
   settings(app)
   ui.canvas((edit frame) => chart.draw(edit frame, app))
+  status(app)
   ui.canvas(height: :fixed(tables.min_height), (edit frame) => tables.draw(edit frame, app))
+  ui.label("m miss  i incident  n needless  +/- zoom  ←→ pan  0 all  q quit", style: styles.quiet)
 }
 
 fn is_typed(letter: Char) -> Bool { ui.is_pressed(:char(letter)) }
 
 fn handle_keys(edit app: App) {
+  ui.intercept_keys(_ => {
+    app.notice.clear()
+    false
+  })
+
+  tuning_keys(edit app)
+  navigation_keys(edit app)
+  if is_typed('q') { ui.quit() }
+}
+
+fn tuning_keys(edit app: App) {
   if ui.is_pressed(:up) { app.move_threshold(1) }
   if ui.is_pressed(:down) { app.move_threshold(-1) }
   if ui.is_pressed(:page_up) { app.move_threshold(10) }
@@ -29,7 +43,28 @@ fn handle_keys(edit app: App) {
   if is_typed('W') { app.change_window(:back) }
   if is_typed('h') { app.change_hold(:forward) }
   if is_typed('H') { app.change_hold(:back) }
-  if is_typed('q') { ui.quit() }
+}
+
+fn navigation_keys(edit app: App) {
+  if is_typed('m') { app.jump_to_miss(:forward) }
+  if is_typed('M') { app.jump_to_miss(:back) }
+  if is_typed('i') { app.jump_to_incident(:forward) }
+  if is_typed('I') { app.jump_to_incident(:back) }
+  if is_typed('n') { app.jump_to_needless_page(:forward) }
+  if is_typed('N') { app.jump_to_needless_page(:back) }
+  if is_typed('+') or is_typed('=') { app.zoom(:forward) }
+  if is_typed('-') { app.zoom(:back) }
+  if ui.is_pressed(:right) { app.pan(:forward) }
+  if ui.is_pressed(:left) { app.pan(:back) }
+  if is_typed('0') or ui.is_pressed(:escape) { app.show_everything() }
+}
+
+fn status(app: App) {
+  if app.notice.is_empty() {
+    ui.label(details.describe_focus(app), style: styles.strong)
+  } else {
+    ui.label(app.notice, style: styles.setting)
+  }
 }
 
 // The rule, with the keys that change each part.

@@ -52,3 +52,26 @@ test "each key changes the rule, and the score follows" {
   )
   expect shows(screen_after(edit app, keys), phrase)
 }
+
+test "a jump says why things turned out as they did" {
+  var app = small_app()
+  (keys, phrase) = each(
+    ("", "2 pages in all. Night is 22:00-07:00. A silence over 1m30s is a gap."),
+    ("i", "#1 Jan 01 00:03, 4m: paged 1m after it began"),
+    ("m", "#2 Jan 01 00:08, 2m: missed, as it only reached 5"),
+    ("M", "#3 Jan 01 00:12, 2m: missed, as there are no readings at all"),
+    ("hhhm", "missed, as the breach held 2m of 3m"),
+    ("bi", "already firing, from 1m before"),
+    ("n", "Jan 01 00:01: a needless page, at night"),
+    ("nh", "this rule doesn't page at that moment"),
+    ("hn", "This rule sends no needless pages."),
+    ("hn0", "1 page in all"),
+  )
+  expect shows(screen_after(edit app, keys), phrase)
+}
+
+test "a long list scrolls to the incident that was jumped to" {
+  var app = app_of("1 1", List.filled_by(30, i => (i, i + 1)))
+  screen = screen_after(edit app, "M")
+  expect shows(screen, "23-30 of 30") and shows(screen, "30 Outage 29 missed")
+}

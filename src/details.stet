@@ -1,0 +1,63 @@
+// A sentence about whatever the user has jumped to, which says why it turned out as it did.
+import ./app { App }
+import ./replay { Sample, Span }
+import ./rule { Rule }
+import ./series { Value }
+import ./study { Trial }
+import ./verdict { Outcome }
+import ./words
+
+pub fn describe_focus(app: App) -> Text {
+  trial = app.current.value
+  match app.focus {
+    :nothing => overview(app)
+    :incident(i) => {
+      span = app.study.incidents[i].span
+      "#{i + 1} {when(app, span.from)}, {words.rough_duration(span.length())}: {explain(trial, trial.score.outcomes[i], span)}"
+    }
+    :page(at) => "{when(app, at)}: {describe_page(trial, at)}"
+  }
+}
+
+fn when(app: App, at: Moment) -> Text { app.study.local.format("%b %d %H:%M", at) }
+
+fn overview(app: App) -> Text {
+  pages = app.current.score.pages.size.with_noun("page", "pages")
+  "{pages} in all. Night is {app.night}. A silence over {words.duration(app.rule().gap_after)} is a gap."
+}
+
+fn explain(trial: Trial, outcome: Outcome, incident: Span) -> Text {
+  samples = trial.replay.during(incident)
+  if samples.is_empty() { return "missed, as there are no readings at all" }
+
+  reason = match outcome {
+    :caught(delay) => "paged {words.rough_duration(delay)} after it began"
+    :already_firing(lead) => "already firing, from {words.rough_duration(lead)} before"
+    :missed => "missed, as {why_missed(trial.rule, samples)}"
+  }
+
+  if trial.replay.has_gap(incident) { "{reason} (has a gap)" } else { reason }
+}
+
+fn why_missed(rule: Rule, samples: [Sample]) -> Text {
+  waits = samples.filter_map(sample => if sample.phase is :pending(lasted) { lasted } else { none })
+  if waits.max() is some(longest) {
+    return "the breach held {words.rough_duration(longest)} of {words.duration(rule.hold)}"
+  }
+
+  averages: List<Value> = samples.map(sample => sample.average)
+  nearest = (if rule.direction is :above { averages.max() } else { averages.min() })
+    else panic("an incident with no readings was explained already")
+  "{if rule.window == 0s { "it" } else { "the average" }} only reached {words.short_number(nearest)}"
+}
+
+// The rule may have changed since the user jumped here.
+fn describe_page(trial: Trial, at: Moment) -> Str {
+  page = trial.score.pages.first_where(each => each.at == at)
+    else return "this rule doesn't page at that moment"
+  match page.kind {
+    :needless => if page.is_at_night { "a needless page, at night" } else { "a needless page" }
+    :repeat => "a repeat page for an incident"
+    :catch_of_incident => "a page that catches an incident"
+  }
+}
