@@ -23,6 +23,7 @@ pub data App {
   study: Frozen<Study>,
   night: Night,
   current: Frozen<Trial>,
+  pinned: Frozen<Trial>? = none,
   // How far one press moves the threshold.
   step: Value,
   // The time that the chart shows.
@@ -78,4 +79,18 @@ pub fn App.flip_direction(edit self) {
     ..@rule(),
     direction: if @rule().direction is :above { :below } else { :above },
   })
+}
+
+pub fn App.pin(edit self) { @pinned = @current }
+pub fn App.unpin(edit self) { @pinned = none }
+
+// Brings the pinned rule back, to tune or save it, and pins the current one in its place.
+pub fn App.swap_with_pinned(edit self) {
+  other = @pinned else return @notice.add("Press p to pin a rule first.")
+  (@current, @pinned) = (other, @current)
+}
+
+// Returns the rules to show side by side, with a heading for each.
+pub fn App.trials(self) -> List<(Text, Frozen<Trial>)> {
+  if @pinned is some(other) { [("now", @current), ("pinned", other)] } else { [("now", @current)] }
 }

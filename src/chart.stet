@@ -16,10 +16,11 @@ const margin = 9
 // The room for each label on the time axis.
 const tick_width = 14
 
-const tick_units = words.durations("1s 5s 15s 1m 5m 15m 30m 1h 3h 6h 12h 1d 2d 7d 14d 30d 90d 365d")
+const tick_units =
+  words.durations("1s 5s 15s 1m 5m 15m 30m 1h 2h 3h 6h 12h 1d 2d 4d 7d 14d 30d 90d 365d")
 
 pub fn draw(edit frame: Frame, app: App) {
-  (columns, plot_rows) = (frame.columns - margin, frame.rows - 4)
+  (columns, plot_rows) = (frame.columns - margin, frame.rows - 3 - app.trials().size)
   if columns < 1 or plot_rows < 1 {
     return frame.put(0, 0, "The chart needs a larger window.", styles.doubtful)
   }
@@ -29,6 +30,10 @@ pub fn draw(edit frame: Frame, app: App) {
   draw_plot(edit frame, app, slots, plot_rows)
   draw_gaps(edit frame, plot_rows + 1, app.current.value, slots)
   draw_pages(edit frame, plot_rows + 2, "pages", app.current.value, slots)
+  if app.pinned is some(other) {
+    draw_pages(edit frame, plot_rows + 3, "pinned", other.value, slots)
+  }
+
   draw_times(edit frame, frame.rows - 1, app, slots)
 }
 
@@ -59,7 +64,13 @@ fn draw_incidents(edit frame: Frame, app: App, slots: [Span]) {
 fn draw_plot(edit frame: Frame, app: App, slots: [Span], rows: Size) {
   replay = app.current.replay
   threshold = app.rule().threshold
-  range = plot.range_during(replay, app.view, Range { low: threshold, high: threshold })
+
+  // The current rule comes last, so that it's drawn on top.
+  var levels: List<(Value, Style)> = [(threshold, styles.setting)]
+  if app.pinned is some(other) { levels.insert(0, (other.rule.threshold, styles.pinned)) }
+
+  var range = plot.range_during(replay, app.view, Range { low: threshold, high: threshold })
+  for (level, _) in levels { range = range.including(level) }
   scale = Scale { range, rows }
   for column, slot in slots {
     is_shaded = app.study.incidents.any(incident => incident.span.overlaps(slot))
@@ -70,17 +81,16 @@ fn draw_plot(edit frame: Frame, app: App, slots: [Span], rows: Size) {
       frame.put(x, row, filler, Style { ..styles.reading, background })
     }
 
-    frame.put(x, 1 + scale.row(threshold), scale.level_line(threshold), Style {
-      ..styles.setting,
-      background,
-    })
+    for (level, style) in levels {
+      frame.put(x, 1 + scale.row(level), scale.level_line(level), Style { ..style, background })
+    }
 
     plot.draw_column(edit frame, (x, 1), replay, slot, scale, background)
   }
 
   put_value(edit frame, scale, range.low, styles.quiet)
   put_value(edit frame, scale, range.high, styles.quiet)
-  put_value(edit frame, scale, threshold, styles.setting)
+  for (level, style) in levels { put_value(edit frame, scale, level, style) }
 }
 
 fn put_value(edit frame: Frame, scale: Scale, value: Value, style: Style) {

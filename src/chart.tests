@@ -47,3 +47,11 @@ test "it draws any values, at any size that has room" {
   (columns, rows) = (each(-9, 0, 1, 80), each(0, 4, 5, 30))
   expect chart_of(app, columns, rows).text().contains("gaps") == (columns > 0 and rows > 4)
 }
+
+test "a pinned rule has its own lane of pages" {
+  var app = app_of("1 9 1 9 9 1", [(3, 5)])
+  app.pin()
+  app.change_hold(:forward)
+  frame = chart_of(app, 6, 7)
+  expect lane(frame, 4) == "    ▲" and lane(frame, 5) == " ☾ ▲━"
+}

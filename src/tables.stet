@@ -8,8 +8,10 @@ import ./verdict { Incident }
 import ./words
 
 const total_title_width = 17
-const total_width = 8
+const min_total_width = 7
 const outcome_width = 17
+const min_name_width = 5
+const max_name_width = 48
 
 table Total      | title: Str {
   caught         | "▲ Caught"
@@ -46,13 +48,20 @@ fn total_cell(total: Total, score: Score) -> (Text, Style) {
   }
 }
 
-fn draw_totals(edit frame: Frame, app: App) {
-  frame.put(total_title_width, 0, "now".pad_start(total_width - 1), styles.quiet)
-  for row, total in Total.all {
-    frame.put(0, row + 1, total.title, styles.plain)
-    (text, style) = total_cell(total, app.current.score)
-    frame.put(total_title_width, row + 1, text.pad_start(total_width - 1), style)
+// Returns the first column that's left free.
+fn draw_totals(edit frame: Frame, app: App) -> Int {
+  for row, total in Total.all { frame.put(0, row + 1, total.title, styles.plain) }
+
+  var left = total_title_width
+  for (heading, trial) in app.trials() {
+    cells = [(heading, styles.quiet)] + Total.all.map(total => total_cell(total, trial.score))
+    var width = min_total_width
+    for (text, _) in cells { width = max(width, text.size + 1) }
+    for row, (text, style) in cells { frame.put(left, row, text.pad_start(width), style) }
+    left += width
   }
+
+  left
 }
 
 // A list that's too long scrolls, to keep the incident that has the focus in its middle.
@@ -66,18 +75,24 @@ fn visible_incidents(app: App, rows: Size) -> (Size, Size) {
 fn draw_incidents(edit frame: Frame, app: App, left: Int) {
   count = app.study.incidents.size
   (first, end) = visible_incidents(app, max(frame.rows - 1, 0))
-  outcome_column = min(frame.columns - outcome_width, left + 48)
+  trials = app.trials()
+  name_width =
+    (frame.columns - left - outcome_width * trials.size + 1).clamp(min_name_width, max_name_width)
   heading = if end - first == count { "Incidents" } else { "{first + 1}-{end} of {count}" }
   frame.put(left, 0, if count == 0 { "No incidents" } else { heading }, styles.quiet)
-  frame.put(outcome_column, 0, "now", styles.quiet)
   for i in first..end {
-    (incident, row) = (app.study.incidents[i], i - first + 1)
-    title = tui.truncate("{i + 1} {incident.name}", max(outcome_column - left - 1, 0))
-    frame.put(left, row, title, Style { reverse: app.focus == :incident(i) })
+    title = tui.truncate("{i + 1} {app.study.incidents[i].name}", name_width - 1)
+    frame.put(left, i - first + 1, title, Style { reverse: app.focus == :incident(i) })
+  }
 
-    outcome = app.current.score.outcomes[i]
-    text = words.outcome_words(outcome) + gap_note(app.current.value, incident)
-    frame.put(outcome_column, row, text, styles.of_outcome(outcome))
+  for position, (title, trial) in trials {
+    column = left + name_width + position * outcome_width
+    frame.put(column, 0, title, styles.quiet)
+    for i in first..end {
+      outcome = trial.score.outcomes[i]
+      text = words.outcome_words(outcome) + gap_note(trial.value, app.study.incidents[i])
+      frame.put(column, i - first + 1, text, styles.of_outcome(outcome))
+    }
   }
 }
 
@@ -88,6 +103,6 @@ fn gap_note(trial: Trial, incident: Incident) -> Str {
 }
 
 pub fn draw(edit frame: Frame, app: App) {
-  draw_totals(edit frame, app)
-  draw_incidents(edit frame, app, total_title_width + total_width + 2)
+  left = draw_totals(edit frame, app)
+  draw_incidents(edit frame, app, left + 2)
 }

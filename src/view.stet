@@ -12,10 +12,17 @@ import ./words
 pub fn show(edit app: App) {
   handle_keys(edit app)
   settings(app)
+  if app.pinned is some(other) {
+    ui.label("pinned: {words.rule_sentence(other.rule)}  (x swap, u unpin)", style: styles.pinned)
+  }
+
   ui.canvas((edit frame) => chart.draw(edit frame, app))
   status(app)
   ui.canvas(height: :fixed(tables.min_height), (edit frame) => tables.draw(edit frame, app))
-  ui.label("m miss  i incident  n needless  +/- zoom  ←→ pan  0 all  q quit", style: styles.quiet)
+  ui.label(
+    "m miss  i incident  n needless  +/- zoom  ←→ pan  0 all  p pin  q quit",
+    style: styles.quiet,
+  )
 }
 
 fn is_typed(letter: Char) -> Bool { ui.is_pressed(:char(letter)) }
@@ -28,6 +35,9 @@ fn handle_keys(edit app: App) {
 
   tuning_keys(edit app)
   navigation_keys(edit app)
+  if is_typed('p') { app.pin() }
+  if is_typed('u') { app.unpin() }
+  if is_typed('x') { app.swap_with_pinned() }
   if is_typed('q') { ui.quit() }
 }
 

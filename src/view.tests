@@ -75,3 +75,17 @@ test "a long list scrolls to the incident that was jumped to" {
   screen = screen_after(edit app, "M")
   expect shows(screen, "23-30 of 30") and shows(screen, "30 Outage 29 missed")
 }
+
+test "a pinned rule keeps its score while the other is tuned" {
+  var app = small_app()
+  (keys, phrase) = each(
+    ("ph", "pinned: page when a reading is above 5 (x swap"),
+    ("ph", "Needless pages 0 1"),
+    ("ph", "Outage 3 2m late 1m late"),
+    ("phx", "Outage 3 1m late 2m late"),
+    ("phx", "pinned: page when a reading is above 5 for 1m"),
+    ("phu", "now Incidents now ▲"),
+    ("x", "Press p to pin a rule first."),
+  )
+  expect shows(screen_after(edit app, keys), phrase)
+}
