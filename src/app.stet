@@ -1,6 +1,7 @@
 // The state of the tuner, and what the user can do to it. It knows nothing about the screen.
 part navigation
 
+import ./input
 import ./night { Night }
 import ./replay { Span }
 import ./rule { Length, Rule }
@@ -18,6 +19,8 @@ pub type Way = forward | back
 // What the user last jumped to.
 pub type Focus = nothing | incident(Size) | page(Moment)
 
+pub type Dialog = closed | help | threshold | night
+
 // The state is copied at each key, so the large parts are shared.
 pub data App {
   study: Frozen<Study>,
@@ -31,6 +34,9 @@ pub data App {
   focus: Focus = :nothing,
   // A message that stays until the next key.
   notice: Text = "",
+  dialog: Dialog = :closed,
+  // What has been typed into the dialog.
+  typed: Text = "",
 }
 
 pub fn App.new(take study: Study, rule: Rule, step: Value, night: Night) -> App {
@@ -93,4 +99,21 @@ pub fn App.swap_with_pinned(edit self) {
 // Returns the rules to show side by side, with a heading for each.
 pub fn App.trials(self) -> List<(Text, Frozen<Trial>)> {
   if @pinned is some(other) { [("now", @current), ("pinned", other)] } else { [("now", @current)] }
+}
+
+pub fn App.close_dialog(edit self) { (@dialog, @typed) = (:closed, "") }
+
+pub fn App.enter_threshold(edit self) {
+  threshold = input.parse_value(@typed.trim())
+    else return @notice.add("That isn't a number within 9.2e12 of zero.")
+  @try_rule(Rule { ..@rule(), threshold })
+  @close_dialog()
+}
+
+// Both rules are scored again, so that they're still compared on equal terms.
+pub fn App.enter_night(edit self) {
+  @night = Night.parse(@typed) else return @notice.add("Those aren't hours from 0 to 23.")
+  @try_rule(@rule())
+  @pinned = @pinned.map(other => Frozen.of(Trial.new(@study.value, other.rule, @night)))
+  @close_dialog()
 }

@@ -4,6 +4,7 @@ import extra/tui { Run }
 import ./app { App }
 import ./chart
 import ./details
+import ./dialogs
 import ./styles
 import ./tables
 import ./words
@@ -20,9 +21,10 @@ pub fn show(edit app: App) {
   status(app)
   ui.canvas(height: :fixed(tables.min_height), (edit frame) => tables.draw(edit frame, app))
   ui.label(
-    "m miss  i incident  n needless  +/- zoom  ←→ pan  0 all  p pin  q quit",
+    "m miss  i incident  n needless  +/- zoom  ←→ pan  0 all  p pin  ? help",
     style: styles.quiet,
   )
+  dialogs.show(edit app)
 }
 
 fn is_typed(letter: Char) -> Bool { ui.is_pressed(:char(letter)) }
@@ -38,6 +40,7 @@ fn handle_keys(edit app: App) {
   if is_typed('p') { app.pin() }
   if is_typed('u') { app.unpin() }
   if is_typed('x') { app.swap_with_pinned() }
+  if is_typed('?') { app.dialog = :help }
   if is_typed('q') { ui.quit() }
 }
 
@@ -48,6 +51,8 @@ fn tuning_keys(edit app: App) {
   if ui.is_pressed(:page_down) { app.move_threshold(-10) }
   if is_typed(']') { app.change_step(:forward) }
   if is_typed('[') { app.change_step(:back) }
+  if is_typed('t') { app.dialog = :threshold }
+  if is_typed('z') { app.dialog = :night }
   if is_typed('b') { app.flip_direction() }
   if is_typed('w') { app.change_window(:forward) }
   if is_typed('W') { app.change_window(:back) }
@@ -70,7 +75,7 @@ fn navigation_keys(edit app: App) {
 }
 
 fn status(app: App) {
-  if app.notice.is_empty() {
+  if app.notice.is_empty() or app.dialog is not :closed {
     ui.label(details.describe_focus(app), style: styles.strong)
   } else {
     ui.label(app.notice, style: styles.setting)

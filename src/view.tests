@@ -89,3 +89,18 @@ test "a pinned rule keeps its score while the other is tuned" {
   )
   expect shows(screen_after(edit app, keys), phrase)
 }
+
+test "a threshold and night hours can be typed, and a mistake changes nothing" {
+  var app = small_app()
+  (keys, phrase) = each(
+    ("t4.25\r", "load above 4.25"),
+    ("thigh\r", "That isn't a number"),
+    ("t7\x1b", "load above 5 "),
+    ("pz9-17\r", "at night 0 0"),
+    ("z9-17\r", "Night is 09:00-17:00"),
+    ("z9-71\r", "Those aren't hours"),
+    ("?", "set your night hours"),
+    ("??w", "window 2m"),
+  )
+  expect shows(screen_after(edit app, keys), phrase)
+}
