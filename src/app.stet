@@ -19,7 +19,7 @@ pub type Way = forward | back
 // What the user last jumped to.
 pub type Focus = nothing | incident(Size) | page(Moment)
 
-pub type Dialog = closed | help | threshold | night
+pub type Dialog = closed | help | threshold | night | replace
 
 // The state is copied at each key, so the large parts are shared.
 pub data App {

@@ -1,7 +1,9 @@
 // The boxes that open over the chart.
 import extra/term_ui as ui
 import ./app { App }
+import ./rule_file
 import ./styles
+import ./words
 
 const help = """
   ↑ ↓         move the threshold (PgUp PgDn: ten steps)
@@ -16,16 +18,21 @@ const help = """
   + -  ← →    zoom; pan (0 shows everything)
 
   p  x  u     pin this rule; swap with it; unpin
-  q           quit
+  s  q        save the rule that's marked "now"; quit
 
   Grey dots are readings, and blue or red their average.
   Incidents are shaded. ░ is a gap, where nothing is known.
   ▲ caught  △ repeat  ! needless  ☾ needless at night
   """
 
-pub fn show(edit app: App) {
+pub fn show(edit app: App, save_to: Path) {
   match app.dialog {
     :closed => {}
+    :replace => ui.dialog("replace", "Replace the file?", width: :fixed(64), () => {
+      ui.text("{save_to.display()} is there already. Press y to replace it, or n to keep it.")
+      if ui.is_pressed(:char('y')) { save(edit app, save_to, may_replace: true) }
+      if ui.is_pressed(:char('n')) or ui.is_pressed(:escape) { app.close_dialog() }
+    })
     :help => ui.dialog("help", "Keys (Esc closes)", width: :fixed(64), () => {
       for line in help.lines() { ui.label(line) }
       if ui.is_pressed(:escape) or ui.is_pressed(:char('?')) or ui.is_pressed(:char('q')) {
@@ -54,4 +61,15 @@ fn ask(edit app: App, title: Str, hint: Str) -> Bool {
   })
 
   is_entered
+}
+
+// Saves the current rule, or asks first if that would replace a file.
+pub fn save(edit app: App, path: Path, may_replace: Bool = false) {
+  app.close_dialog()
+  rule_file.save(path, app.rule(), app.night, may_replace) catch e {
+    if e.reason is :exists { app.dialog = :replace } else { app.notice = "Not saved: {e}" }
+    return
+  }
+
+  app.notice = "Saved to {path.display()}: {words.rule_sentence(app.rule())}"
 }

@@ -13,6 +13,7 @@ import ./demo
 import ./input
 import ./night { Night, usual_night }
 import ./rule { Interval, Rule }
+import ./rule_file
 import ./study { Study }
 import ./view
 import ./words
@@ -23,15 +24,19 @@ import ./words
 data Options {
   readings: cli.File?,
   incidents: cli.File?,
-  night: Night?,   // the local hours that count as night (default 22-7)
-  gap: Interval?,  // a longer silence is a gap (default 1.5 times the usual interval)
+  night: Night?,    // the local hours that count as night (default 22-7)
+  gap: Interval?,   // a longer silence is a gap (default 1.5 times the usual interval)
+  rule: cli.File?,  // start from this saved rule
+  save: cli.File?,  // where s saves the rule (default alert-rule.json)
 } where (readings is none) == (incidents is none), "give both READINGS and INCIDENTS, or neither"
 
 Options is cli.Cli {
   readings as "READINGS",
   incidents as "INCIDENTS",
   night as "--night HOURS",
-  gap as "--gap DURATION"
+  gap as "--gap DURATION",
+  rule as "--rule FILE",
+  save as "--save FILE"
 }
 
 type Failure { message: Text }
@@ -55,20 +60,49 @@ fn load_study(options: Options) -> Study {
   }
 }
 
+// An option on the command line overrides the saved rule's setting.
 fn load(options: Options) -> App {
+  check_save_path(options)
   study = load_study(options)
   (guess, step) = study.first_guess()
-  rule = Rule { ..guess, gap_after: options.gap else guess.gap_after }
-  App.new(study, rule, step, options.night else usual_night)
+  (start, night) = if options.rule is some(file) {
+    parse_file(file, text => rule_file.decode(text) catch e {
+      fail input.Problem { message: "{e}" }
+    })
+  } else {
+    (guess, usual_night)
+  }
+
+  rule = Rule { ..start, gap_after: options.gap else start.gap_after }
+  App.new(study, rule, step, options.night else night)
+}
+
+fn Options.save_path(self) -> Path {
+  if @save is some(file) { file.path() } else { "alert-rule.json" }
+}
+
+fn check_save_path(options: Options) {
+  for each in [options.readings, options.incidents] {
+    file = each else continue
+    is_input = io.is_same_file(file.path(), options.save_path()) catch e {
+      fail Failure { message: "{e.unquoted()}" }
+    }
+
+    if is_input {
+      fail Failure { message: "saving would replace {file}, so choose another file with --save" }
+    }
+  }
 }
 
 // Takes over the terminal, runs the view until it ends, and then puts the terminal back.
-fn run_on_screen(edit app: App) -> ui.Ending {
+fn run_on_screen(edit app: App, save_to: Path) -> ui.Ending {
   (ending, received) = terminal.full_screen(time_to_stop, screen => with ScreenIo = screen.io() {
     ui.run(
       edit app,
       ui.Options { uses_mouse: false },
-      (edit draft, edit provider) => with ui.View = edit provider { view.show(edit draft) },
+      (edit draft, edit provider) => with ui.View = edit provider {
+        view.show(edit draft, save_to)
+      },
     )
   })
 
@@ -83,7 +117,7 @@ fn main() -> u8 {
     return io.report(1, "alert-tuner: {system.unquoted_line(e.message)}")
   }
 
-  ending = run_on_screen(edit app) catch e {
+  ending = run_on_screen(edit app, options.save_path()) catch e {
     return io.report(1, "alert-tuner: can't use the terminal: {e}")
   }
 

@@ -12,7 +12,7 @@ fn disk_with_files() -> FakeDisk {
 }
 
 with Env = FakeEnv { vars: Map(), arguments: ["load.csv", "incidents.csv"] },
-  Fs, Disk = disk_with_files(),
+  Fs, Disk, FileInfo = disk_with_files(),
   Log = FakeLog.new(),
   Signals = FakeSignals.new(),
   Stdin = FakeStdin { input: [], stays_open: true },
@@ -69,4 +69,24 @@ test "a wrong command line is refused" {
   run_as_written()
   Env.arguments = each("load.csv", "--night late", "--gap 0s").words().map(word => Text(word))
   expect main() == 2
+}
+
+test "a saved rule can be opened again, and an option overrides it" {
+  run_as_written()
+  Env.arguments.extend(["--night", "1-2", "--gap", "5m"])
+  Stdin.after(1s, "t42\rwhsq")
+  expect main() == 0
+
+  Stdout.out.clear()
+  Env.arguments = ["load.csv", "incidents.csv", "--rule", "alert-rule.json", "--night", "3-4"]
+  Stdin.after(1s, "q")
+  expect main() == 0 and last_screen().contains("Night is 03:00-04:00. A silence over 5m is a gap.")
+  expect Stdout.out.ends_with("page when the 2m average is above 42 for 1m\n")
+}
+
+test "it won't save over an input, or start from a file that isn't a rule" {
+  run_as_written()
+  (option, message) = each(("--save", "saving would replace load.csv"), ("--rule", "load.csv: "))
+  Env.arguments.extend([option, "load.csv"])
+  expect main() == 1 and has_logged(message)
 }

@@ -10,8 +10,8 @@ import ./tables
 import ./words
 
 // This runs again after every key, so it changes the state only inside a handler.
-pub fn show(edit app: App) {
-  handle_keys(edit app)
+pub fn show(edit app: App, save_to: Path) {
+  handle_keys(edit app, save_to)
   settings(app)
   if app.pinned is some(other) {
     ui.label("pinned: {words.rule_sentence(other.rule)}  (x swap, u unpin)", style: styles.pinned)
@@ -21,15 +21,15 @@ pub fn show(edit app: App) {
   status(app)
   ui.canvas(height: :fixed(tables.min_height), (edit frame) => tables.draw(edit frame, app))
   ui.label(
-    "m miss  i incident  n needless  +/- zoom  ←→ pan  0 all  p pin  ? help",
+    "m miss  i incident  n needless  +-←→ zoom  0 all  p pin  s save  ? help  q quit",
     style: styles.quiet,
   )
-  dialogs.show(edit app)
+  dialogs.show(edit app, save_to)
 }
 
 fn is_typed(letter: Char) -> Bool { ui.is_pressed(:char(letter)) }
 
-fn handle_keys(edit app: App) {
+fn handle_keys(edit app: App, save_to: Path) {
   ui.intercept_keys(_ => {
     app.notice.clear()
     false
@@ -40,6 +40,7 @@ fn handle_keys(edit app: App) {
   if is_typed('p') { app.pin() }
   if is_typed('u') { app.unpin() }
   if is_typed('x') { app.swap_with_pinned() }
+  if is_typed('s') { dialogs.save(edit app, save_to) }
   if is_typed('?') { app.dialog = :help }
   if is_typed('q') { ui.quit() }
 }

@@ -1,5 +1,11 @@
 // A Session runs the view with no terminal.
+import system { FakeDisk }
 import ./helpers { app_of }
+import ./rule
+import ./rule_file
+import ./study { Trial }
+
+with Fs, Disk = FakeDisk.new()
 
 const up = "\x1b[A"
 const down = "\x1b[B"
@@ -8,7 +14,8 @@ const down = "\x1b[B"
 fn screen_after(edit app: App, keys: Str, size: (Int, Int) = (80, 24)) -> Text {
   var session = ui.Session.new(size)
   session.send_keys(keys)
-  frame = session.render((edit provider) => with ui.View = edit provider { show(edit app) })
+  frame =
+    session.render((edit provider) => with ui.View = edit provider { show(edit app, "rule.json") })
   frame.text()
 }
 
@@ -103,4 +110,52 @@ test "a threshold and night hours can be typed, and a mistake changes nothing" {
     ("??w", "window 2m"),
   )
   expect shows(screen_after(edit app, keys), phrase)
+}
+
+fn saved_rule() -> rule.Rule { rule_file.decode(Fs.files["rule.json"].utf8_lossy()).0 }
+
+test "the rule on the screen is saved, and a pinned one after a swap" {
+  var app = small_app()
+  (keys, hold) = each(("hs", 1m), ("phs", 1m), ("phxs", 0s), ("shhsy", 2m))
+  expect shows(screen_after(edit app, keys), "Saved to rule.json: page when")
+  expect saved_rule() == app.rule() and app.rule().hold == hold
+}
+
+test "a file is replaced only after y" {
+  Fs.files["rule.json"] = copy "precious".bytes
+  var app = small_app()
+  expect shows(screen_after(edit app, "s"), "rule.json is there already")
+  _ = screen_after(edit app, each("n", "\x1b", "\r", "s", "ny"))
+  expect Fs.files["rule.json"] == "precious"
+}
+
+test "a save that fails says so" {
+  Fs.free_bytes = 0
+  var app = small_app()
+  expect shows(screen_after(edit app, "s"), "Not saved") and not Fs.files.has("rule.json")
+}
+
+test "whatever is pressed, each score belongs to its rule and the chart stays in the study" (
+  choices: List<u8>,
+  columns: u8,
+  rows: u8,
+) {
+  var app = small_app(), session = ui.Session.new((columns / 2, rows / 6))
+  _ = session.render((edit provider) => with ui.View = edit provider {
+    show(edit app, "rule.json")
+  })
+
+  for choice in choices.first_items(25) {
+    events = session.active_events()
+    session.send_event(events[choice % events.size])
+    _ = session.render((edit provider) => with ui.View = edit provider {
+      show(edit app, "rule.json")
+    })
+
+    whole = app.study.span()
+    expect whole.from <= app.view.from < app.view.until <= whole.until
+    for (_, trial) in app.trials() {
+      expect trial.score == Trial.new(app.study.value, trial.rule, app.night).score
+    }
+  }
 }
