@@ -2,11 +2,10 @@
 // and the times. A column can cover hours, so a lane marks it if anything at all happens in it.
 import extra/tui { Frame, Style }
 import ./app { App }
-import ./plot { Range, Scale }
+import ./plot { Column, Range, Scale }
 import ./replay { Span }
-import ./score { Page }
+import ./score { Page, Score }
 import ./series { Value }
-import ./study { Trial }
 import ./styles
 import ./words
 
@@ -20,18 +19,33 @@ const tick_units =
   words.durations("1s 5s 15s 1m 5m 15m 30m 1h 2h 3h 6h 12h 1d 2d 4d 7d 14d 30d 90d 365d")
 
 pub fn draw(edit frame: Frame, app: App) {
-  (columns, plot_rows) = (frame.columns - margin, frame.rows - 3 - app.trials().size)
-  if columns < 1 or plot_rows < 1 {
+  (width, plot_rows) = (frame.columns - margin, frame.rows - 3 - app.trials().size)
+  if width < 1 or plot_rows < 1 {
     return frame.put(0, 0, "The chart needs a larger window.", styles.doubtful)
   }
 
-  slots = List.filled_by(columns, column => app.view.part(column, columns))
+  slots = List.filled_by(width, i => app.view.part(i, width))
+  columns = slots.map(slot => Column.new(app.current.replay, slot))
   draw_incidents(edit frame, app, slots)
-  draw_plot(edit frame, app, slots, plot_rows)
-  draw_gaps(edit frame, plot_rows + 1, app.current.value, slots)
-  draw_pages(edit frame, plot_rows + 2, "pages", app.current.value, slots)
+  draw_plot(edit frame, app, slots, columns, plot_rows)
+  draw_gaps(edit frame, plot_rows + 1, columns)
+  draw_pages(
+    edit frame,
+    plot_rows + 2,
+    "pages",
+    app.current.score,
+    slots,
+    i => columns[i].is_firing,
+  )
   if app.pinned is some(other) {
-    draw_pages(edit frame, plot_rows + 3, "pinned", other.value, slots)
+    draw_pages(
+      edit frame,
+      plot_rows + 3,
+      "pinned",
+      other.score,
+      slots,
+      i => other.replay.is_firing_during(slots[i]),
+    )
   }
 
   draw_times(edit frame, frame.rows - 1, app, slots)
@@ -61,22 +75,22 @@ fn draw_incidents(edit frame: Frame, app: App, slots: [Span]) {
   }
 }
 
-fn draw_plot(edit frame: Frame, app: App, slots: [Span], rows: Size) {
-  replay = app.current.replay
+fn draw_plot(edit frame: Frame, app: App, slots: [Span], columns: [Column], rows: Size) {
   threshold = app.rule().threshold
 
   // The current rule comes last, so that it's drawn on top.
   var levels: List<(Value, Style)> = [(threshold, styles.setting)]
   if app.pinned is some(other) { levels.insert(0, (other.rule.threshold, styles.pinned)) }
 
-  var range = plot.range_during(replay, app.view, Range { low: threshold, high: threshold })
+  var range = Range.of(threshold)
+  for column in columns { range = column.widen(range) }
   for (level, _) in levels { range = range.including(level) }
   scale = Scale { range, rows }
-  for column, slot in slots {
-    is_shaded = app.study.incidents.any(incident => incident.span.overlaps(slot))
+  for i, column in columns {
+    is_shaded = app.study.incidents.any(incident => incident.span.overlaps(slots[i]))
     background: tui.Color = if is_shaded { styles.shade } else { :usual }
-    filler = if replay.during(slot).is_empty() { "░" } else { " " }
-    x = margin + column
+    filler = if column.is_empty() { "░" } else { " " }
+    x = margin + i
     for row in 1..=rows {
       frame.put(x, row, filler, Style { ..styles.reading, background })
     }
@@ -85,7 +99,7 @@ fn draw_plot(edit frame: Frame, app: App, slots: [Span], rows: Size) {
       frame.put(x, 1 + scale.row(level), scale.level_line(level), Style { ..style, background })
     }
 
-    plot.draw_column(edit frame, (x, 1), replay, slot, scale, background)
+    column.draw(edit frame, (x, 1), scale, background)
   }
 
   put_value(edit frame, scale, range.low, styles.quiet)
@@ -97,16 +111,12 @@ fn put_value(edit frame: Frame, scale: Scale, value: Value, style: Style) {
   put_label(edit frame, 1 + scale.row(value), words.short_number(value), style)
 }
 
-fn draw_gaps(edit frame: Frame, row: Int, trial: Trial, slots: [Span]) {
+fn draw_gaps(edit frame: Frame, row: Int, columns: [Column]) {
   put_label(edit frame, row, "gaps ░")
-  for column, slot in slots {
-    (mark, style) = if trial.replay.has_gap(slot) {
-      ("░", styles.doubtful)
-    } else {
-      ("─", styles.quiet)
-    }
+  for i, column in columns {
+    (mark, style) = if column.has_gap { ("░", styles.doubtful) } else { ("─", styles.quiet) }
 
-    frame.put(margin + column, row, mark, style)
+    frame.put(margin + i, row, mark, style)
   }
 }
 
@@ -126,12 +136,19 @@ fn mark_of(page: Page) -> PageMark {
   }
 }
 
-fn draw_pages(edit frame: Frame, row: Int, label: Str, trial: Trial, slots: [Span]) {
+fn draw_pages(
+  edit frame: Frame,
+  row: Int,
+  label: Str,
+  score: Score,
+  slots: [Span],
+  is_firing: fn(Size) -> Bool,
+) {
   put_label(edit frame, row, label)
   for column, slot in slots {
-    if trial.score.pages_during(slot).max_by(page => Int(mark_of(page))) is some(page) {
+    if score.pages_during(slot).max_by(page => Int(mark_of(page))) is some(page) {
       frame.put(margin + column, row, mark_of(page).symbol, mark_of(page).style)
-    } else if trial.replay.during(slot).any(sample => sample.phase is :firing(_)) {
+    } else if is_firing(column) {
       frame.put(margin + column, row, "━", styles.firing)
     }
   }

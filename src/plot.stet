@@ -9,6 +9,8 @@ const dot_bits: [[u8; 4]; 2] = [[0x01, 0x02, 0x04, 0x40], [0x08, 0x10, 0x20, 0x8
 
 pub data Range { low: Value, high: Value }
 
+pub fn Range.of(value: Value) -> Range { Range { low: value, high: value } }
+
 pub fn Range.including(self, value: Value) -> Range {
   Range { low: min(@low, value), high: max(@high, value) }
 }
@@ -46,15 +48,54 @@ fn joined_samples(replay: Replay, slot: Span) -> [Sample] {
   replay.samples[if starts_here { first - 1 } else { first }..end]
 }
 
-// Returns the dots for each row of one column. Every reading is inside them, so no spike is lost by
-// zooming out.
-fn column_dots(replay: Replay, slot: Span, scale: Scale, pick: fn(Sample) -> Value) -> List<u8> {
+// The extremes in one column of dots. Drawing these means that zooming out loses no spike.
+data Extent { readings: Range, averages: Range }
+
+fn extent_of(samples: [Sample]) -> Extent? {
+  first = try samples.first()
+  var readings = Range.of(first.value), averages = Range.of(first.average)
+  for sample in samples {
+    readings = readings.including(sample.value)
+    averages = averages.including(sample.average)
+  }
+
+  Extent { readings, averages }
+}
+
+// All that the chart needs to know about one column of cells. It's worked out in one go, since
+// reading a long recording from memory is most of the cost of a frame.
+pub type Column { sides: [Extent?; 2], pub readonly is_firing: Bool, pub readonly has_gap: Bool }
+
+pub fn Column.new(replay: Replay, slot: Span) -> Column {
+  Column {
+    sides: [
+      extent_of(joined_samples(replay, slot.part(0, 2))),
+      extent_of(joined_samples(replay, slot.part(1, 2))),
+    ],
+    is_firing: replay.is_firing_during(slot),
+    has_gap: replay.has_gap(slot),
+  }
+}
+
+pub fn Column.is_empty(self) -> Bool { @sides.all(side => side is none) }
+
+// Returns a range that holds this column as well.
+pub fn Column.widen(self, take range: Range) -> Range {
+  for side in @sides {
+    extent = side else continue
+    for part in [extent.readings, extent.averages] {
+      range = range.including(part.low).including(part.high)
+    }
+  }
+
+  range
+}
+
+// Returns the dots of one curve, for each row.
+fn Column.dots(self, scale: Scale, curve: fn(Extent) -> Range) -> List<u8> {
   var cells = List.filled(scale.rows, u8(0))
-  for side in 0..2 {
-    samples = joined_samples(replay, slot.part(side, 2))
-    start = pick(samples.first() else continue)
-    var range = Range { low: start, high: start }
-    for sample in samples { range = range.including(pick(sample)) }
+  for side, extent in @sides {
+    range = curve(extent else continue)
     for dot in scale.dot_row(range.high)..=scale.dot_row(range.low) {
       cells[dot / 4] = cells[dot / 4] | dot_bits[side][dot % 4]
     }
@@ -63,28 +104,11 @@ fn column_dots(replay: Replay, slot: Span, scale: Scale, pick: fn(Sample) -> Val
   cells
 }
 
-// Widens `range` to hold all that can be drawn for this time.
-pub fn range_during(replay: Replay, view: Span, take range: Range) -> Range {
-  for sample in joined_samples(replay, view) {
-    range = range.including(sample.value).including(sample.average)
-  }
-
-  range
-}
-
 // Draws the readings faintly, and their average over them.
-pub fn draw_column(
-  edit frame: Frame,
-  at: (Int, Int),
-  replay: Replay,
-  slot: Span,
-  scale: Scale,
-  background: tui.Color,
-) {
-  readings = column_dots(replay, slot, scale, sample => sample.value)
-  averages = column_dots(replay, slot, scale, sample => sample.average)
-  is_firing = replay.during(slot).any(sample => sample.phase is :firing(_))
-  average_style = if is_firing { styles.firing } else { styles.average }
+pub fn Column.draw(self, edit frame: Frame, at: (Int, Int), scale: Scale, background: tui.Color) {
+  readings = @dots(scale, extent => extent.readings)
+  averages = @dots(scale, extent => extent.averages)
+  average_style = if @is_firing { styles.firing } else { styles.average }
   for row in 0..scale.rows {
     (dots, style) = if averages[row] != 0 {
       (averages[row], average_style)

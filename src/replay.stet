@@ -127,6 +127,10 @@ pub fn Replay.positions_during(self, span: Span) -> (Size, Size) {
   (first, max(first, end))
 }
 
+pub fn Replay.is_firing_during(self, span: Span) -> Bool {
+  @during(span).any(sample => sample.phase is :firing(_))
+}
+
 // Says whether any of this time lies in a gap, or outside the recording.
 pub fn Replay.has_gap(self, span: Span) -> Bool {
   var known_until = span.from
