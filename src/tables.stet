@@ -10,8 +10,10 @@ import ./words
 const total_title_width = 17
 const min_total_width = 7
 const outcome_width = 17
-const min_name_width = 5
-const max_name_width = 48
+const heading_width = 18
+
+// The room for an incident's number, and the spaces around its name.
+const number_width = 7
 
 table Total      | title: Str {
   caught         | "▲ Caught"
@@ -24,8 +26,10 @@ table Total      | title: Str {
   firing         | "━ Time firing"
 }
 
-// A row of headings, and one for each total.
-pub const min_height = 1 + Total.all.size
+// There's a row of headings and one for each total. A tall screen gives more to a long list.
+pub fn height(app: App, screen_rows: Size) -> Size {
+  1 + max(Total.all.size, min(app.study.incidents.size, screen_rows / 3))
+}
 
 fn count_cell(count: Int, warning: Style) -> (Text, Style) {
   ("{count}", if count > 0 { warning } else { styles.good })
@@ -76,10 +80,16 @@ fn draw_incidents(edit frame: Frame, app: App, left: Int) {
   count = app.study.incidents.size
   (first, end) = visible_incidents(app, max(frame.rows - 1, 0))
   trials = app.trials()
-  name_width =
-    (frame.columns - left - outcome_width * trials.size + 1).clamp(min_name_width, max_name_width)
+  longest = app.study.incidents.map(incident => tui.display_width(incident.name)).max() else 0
+  room = frame.columns - left - outcome_width * trials.size + 1
+  name_width = max(min(max(longest + number_width, heading_width), room), number_width)
   heading = if end - first == count { "Incidents" } else { "{first + 1}-{end} of {count}" }
-  frame.put(left, 0, if count == 0 { "No incidents" } else { heading }, styles.quiet)
+  frame.put(
+    left,
+    0,
+    tui.truncate(if count == 0 { "No incidents" } else { heading }, name_width - 1),
+    styles.quiet,
+  )
   for i in first..end {
     title = tui.truncate("{i + 1} {app.study.incidents[i].name}", name_width - 1)
     frame.put(left, i - first + 1, title, Style { reverse: app.focus == :incident(i) })

@@ -12,6 +12,11 @@ import ./words
 // This runs again after every key, so it changes the state only inside a handler.
 pub fn show(edit app: App, save_to: Path) {
   handle_keys(edit app, save_to)
+  ui.with_size((_, rows) => ui.column(height: :fill, () => lay_out(app, rows)))
+  dialogs.show(edit app, save_to)
+}
+
+fn lay_out(app: App, rows: Size) {
   settings(app)
   if app.pinned is some(other) {
     ui.label("pinned: {words.rule_sentence(other.rule)}  (x swap, u unpin)", style: styles.pinned)
@@ -19,12 +24,11 @@ pub fn show(edit app: App, save_to: Path) {
 
   ui.canvas((edit frame) => chart.draw(edit frame, app))
   status(app)
-  ui.canvas(height: :fixed(tables.min_height), (edit frame) => tables.draw(edit frame, app))
+  ui.canvas(height: :fixed(tables.height(app, rows)), (edit frame) => tables.draw(edit frame, app))
   ui.label(
     "m miss  i incident  n needless  +-←→ zoom  0 all  p pin  s save  ? help  q quit",
     style: styles.quiet,
   )
-  dialogs.show(edit app, save_to)
 }
 
 fn is_typed(letter: Char) -> Bool { ui.is_pressed(:char(letter)) }

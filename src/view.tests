@@ -81,6 +81,7 @@ test "a long list scrolls to the incident that was jumped to" {
   var app = app_of("1 1", List.filled_by(30, i => (i, i + 1)))
   screen = screen_after(edit app, "M")
   expect shows(screen, "23-30 of 30") and shows(screen, "30 Outage 29 missed")
+  expect shows(screen_after(edit app, "", (80, 60)), "11-30 of 30")
 }
 
 test "a pinned rule keeps its score while the other is tuned" {
