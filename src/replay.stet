@@ -21,7 +21,14 @@ pub fn Span.part(self, index: Int, count: Int) -> Span {
   }
 }
 
-pub fn Span.overlaps(self, other: Span) -> Bool { @from < other.until and other.from < @until }
+pub fn Span.overlaps(self, other: Span) -> Bool {
+  // They share some time. Merely touching isn't enough.
+  claim if @from < @until and other.from < other.until {
+    result == (max(@from, other.from) < min(@until, other.until))
+  }
+
+  @from < other.until and other.from < @until
+}
 
 // What was known from one reading until the next, or until it went stale. Time that no sample
 // covers is a gap, and has no phase at all.
@@ -73,6 +80,8 @@ spec fn due_phase(series: Series, means: [Mean], rule: Rule, i: Int) -> Phase {
 fn current_span(series: Series, rule: Rule, i: Size) -> Span {
   require i < series.readings.size
   claim result.from == series.readings[i].at and result.until <= result.from + rule.gap_after
+  claim result.until == result.from + rule.gap_after
+    or result.until == series.readings.get(i + 1)?.at
 
   from = series.readings[i].at
   stale_at = from + rule.gap_after

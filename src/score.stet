@@ -79,7 +79,9 @@ fn catching_pages(incidents: [Incident], outcomes: [Outcome]) -> Set<Moment> {
 
 pub fn Score.new(replay: Replay, incidents: [Incident], night: Night, local: Zone) -> Score {
   claim result.outcomes == incidents.map(incident => judge(replay, incident.span))
-  claim result.pages.size == replay.samples.count(sample => sample.is_page())
+  claim result.pages.map(page => page.at)
+    == replay.samples.filter(sample => sample.is_page()).map(sample => sample.span.from)
+  claim every page in result.pages { page.is_at_night == night.has(local.to_local(page.at).time) }
   claim every page in result.pages {
     (page.kind is :needless)
       == not any incident in incidents { fired_during(replay, page.at, incident) }
