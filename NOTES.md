@@ -13,3 +13,20 @@
 5. A gap is never taken for healthy readings, and I can see it at every zoom.
 6. A page is needless just when its alert fired during no incident, and those that came in my night are counted apart.
 7. The rule that I save is the rule on the screen, and saving replaces no file of mine without asking.
+
+## Other rules
+- An average that equals the threshold is healthy.
+- The window ends at the latest reading, and leaves out one that's exactly a window old. At the start, or after a gap, it averages however few readings it has.
+- The rule is only checked when a reading arrives, so a page always comes at the time of one.
+- An incident includes its start and not its end, and so does the night. A page at the very start is caught with no delay. A night that ends when it starts is empty.
+- A page whose alert runs on into an incident isn't needless, however early it came. "Time firing" exposes a rule that abuses this. It's a share of the time that has data.
+- A repeat page is one whose alert fired during an incident that an earlier page had caught. It isn't counted as needless.
+- A needless page counts as at night by when it was sent, and not by how long it fired.
+- An outcome is followed by ░ if part of its incident has no data. Time before and after the recording is a gap.
+- Where pages share a column of the chart, a needless one at night shows first, then a needless one, a catch and a repeat.
+- The first threshold, its step and the gap limit are suggested from the whole file. They're then plain settings, and the gap limit is saved with the rule, as are the night hours. `--gap` and `--night` override a saved rule's.
+- A row with no value is the same as no row, except that it helps to set the usual interval and the chart's ends.
+- Rows may be in any order. A repeated reading is dropped, but two values for one time are refused, as is any row that can't be read.
+- A local time that the clocks skipped is refused. One that came twice is the first of the two that's later than the row above, or for an incident's end, than its start.
+- The made-up month is in UTC, whatever the local zone.
+- Quitting doesn't save, but prints the last rule. The program won't start if it would save over its readings or incidents.
