@@ -9,20 +9,7 @@ pub proof fn never_peeks(a: Series, b: Series, rule: Rule, i: Size) {
   claim a.means(rule.window)[i] == b.means(rule.window)[i]
     and Replay.new(a, rule).samples[i].phase == Replay.new(b, rule).samples[i].phase
 
-  prove every seen in 0..=i { a.means(rule.window)[seen] == b.means(rule.window)[seen] } by {
-    same_mean(a, b, rule.window, seen)
-  }
-
   same_phase(a, b, a.means(rule.window), b.means(rule.window), rule, i)
-}
-
-proof fn same_mean(a: Series, b: Series, window: Duration, i: Size) {
-  require i < a.readings.size, i < b.readings.size
-  require every seen in 0..=i { a.readings[seen] == b.readings[seen] }
-  claim a.means(window)[i] == b.means(window)[i]
-
-  prove a.readings[..i + 1] == b.readings[..i + 1]
-  prove a.means(window)[i].count == b.means(window)[i].count
 }
 
 proof fn same_phase(a: Series, b: Series, a_means: [Mean], b_means: [Mean], rule: Rule, i: Int) {

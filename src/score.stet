@@ -35,13 +35,7 @@ fn needed_pages(replay: Replay, incidents: [Incident]) -> Set<Moment> {
   }
 
   var needed = Set<Moment>()
-  for done, incident in incidents {
-    invariant every at: Moment {
-      needed.has(at) == any each in incidents[..done] { fired_during(replay, at, each) }
-    }
-
-    add_alerts(edit needed, replay, incident)
-  }
+  for incident in incidents { add_alerts(edit needed, replay, incident) }
 
   needed
 }

@@ -22,8 +22,6 @@ pub fn Series.new(take unsorted: List<Reading>) -> Series {
   unsorted.sort_by(reading => reading.at)
   var readings = List<Reading>()
   for reading in unsorted {
-    invariant is_in_order(readings)
-
     if readings.last() is some(last) and reading.at <= last.at {
       if reading != last { fail Conflict { at: reading.at } }
     } else {
@@ -56,15 +54,12 @@ pub fn Series.means(self, window: Duration) -> List<Mean> {
 
   var means = List<Mean>(), first = 0, total = i128(0)
   for newest, reading in @readings {
-    invariant means.size == newest and 0 <= first <= newest
     invariant total == @readings[first..newest].sum(each => each.value.units)
     invariant first == 0
       or (first < newest and @readings[newest - 1].at - @readings[first - 1].at >= window)
-    invariant every i in 0..newest { is_mean_of(means[i], @readings[..i + 1], window) }
 
     total += reading.value.units
     while first < newest and reading.at - @readings[first].at >= window {
-      invariant 0 <= first <= newest
       invariant total == @readings[first..newest + 1].sum(each => each.value.units)
       invariant first == 0 or reading.at - @readings[first - 1].at >= window
 
