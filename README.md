@@ -68,7 +68,7 @@ A silence of more than 1.5 times the usual interval is a gap, drawn as ░. If y
 These hold for any readings, rule and incidents, once they've been read.
 - Whether the alert is healthy, waiting or firing at a reading depends only on the rule and the readings up to then.
 - The average is exactly that of the real readings in the window. A breach pages at the first reading where it has lasted the hold, not counting gaps.
-- Between two pages there's always a real reading with a healthy average, so a gap never splits a breach. No reading counts for longer than the gap limit.
+- Between two pages there's always a real reading with a healthy average, so a gap never splits a breach. Once the latest reading is older than the gap limit, the alert counts as neither healthy nor firing.
 - An incident is caught just when the alert was firing during it, and flagged just when that alert had paged before it began. Otherwise its delay is the time until the first page during it.
 - Every page is listed, and is needless just when its alert fired during no incident. It's marked as at night just when its local time is in your night hours. Finding that local time is only tested.
 - The function that saves a rule replaces a file only if it's told that it may. Asking you first is only tested.
