@@ -1,6 +1,7 @@
 # Notes
 
 ## Open questions
+- **Should `--gap` be required?** Without it or `--rule`, the gap limit is guessed from the times of the ten earliest rows. So a page among those ten can depend on when the rest of them came, which falls short of rule 1. No later row can change a page. A guess that never looked ahead would have to trust the first interval, and would hide gaps in a file that opens with an outage, against rule 5.
 - **Does a gap break a breach?** The spec says that one unbroken breach is one page, and that a gap is never healthy. So here a gap pauses a breach: it can't end one or cause a second page, and its time doesn't count toward the wait. A pager that resolves an alert when the data stops would send more pages than this shows.
 - **Is the alert firing during a gap?** Here nobody knows, so it gets no credit. An incident that lies wholly in a gap is missed, and marked "no data".
 - **Is an incident caught if the alert was already firing?** Here it is, but it's flagged, counted on a line of its own, and has no delay.
@@ -24,8 +25,9 @@
 - A needless page counts as at night by when it was sent, and not by how long it fired.
 - An outcome is followed by ░ if part of its incident has no data. Time before and after the recording is a gap.
 - Where pages share a column of the chart, a needless one at night shows first, then a needless one, a catch and a repeat.
-- The first threshold, its step and the gap limit are suggested from the whole file. They're then plain settings, and the gap limit is saved with the rule, as are the night hours. `--gap` and `--night` override a saved rule's.
-- A row with no value is the same as no row, except that it helps to set the usual interval and the chart's ends.
+- The first threshold and its step are suggested from the whole file, and the gap limit from the times of its ten earliest rows. They're then plain settings, and the gap limit is saved with the rule, as are the night hours. `--gap` and `--night` override a saved rule's.
+- The first screen warns if a guessed gap limit is below the whole file's usual interval, or is twice that or more.
+- A row with no value is the same as no row, except that it helps to set the usual interval, the gap limit and the chart's ends.
 - Rows may be in any order. A repeated reading is dropped, but two values for one time are refused, as is any row that can't be read.
 - A local time that the clocks skipped is refused. One that came twice is the first of the two that's later than the row above, or for an incident's end, than its start.
 - The made-up month is in UTC, whatever the local zone.

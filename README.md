@@ -62,7 +62,7 @@ incidents.csv has a start, an end and perhaps a name.
 
 Headers are optional. A time is ISO 8601, or Unix seconds or milliseconds. Values are kept to six decimal places, and must be within 9.2e12 of zero.
 
-A silence of more than 1.5 times the usual interval is a gap, drawn as ░. If your readings come irregularly, set that limit yourself, as in `--gap 10m`. A gap pauses a breach: it doesn't end it, and doesn't count toward the hold.
+A silence of more than 1.5 times the usual interval of the first ten rows is a gap, drawn as ░. If your readings come irregularly or change pace, set that limit yourself, as in `--gap 10m`. A gap pauses a breach: it doesn't end it, and doesn't count toward the hold.
 
 ## What's proved
 These hold for any readings, rule and incidents, once they've been read.

@@ -76,7 +76,7 @@ pub fn made_up_month() -> Study {
 
   series = Series.new(readings) catch _ { panic("each minute has one reading") }
   Study {
-    recording: Recording { name: "checkout ms", series, span, interval: 1m },
+    recording: Recording { name: "checkout ms", series, span, interval: 1m, gap_after: 90s },
     incidents: Trouble.all.map(trouble => Incident {
       span: span_of(trouble.start(), trouble.minutes),
       name: trouble.title,

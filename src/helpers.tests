@@ -32,9 +32,9 @@ pub const above_five = Rule { threshold: 5, window: 0s, hold: 0s, gap_after: 90s
 
 // Each incident is given by the minutes at which it starts and ends.
 pub fn study_of(values: Str, incidents: [(Int, Int)]) -> Study {
-  span = minutes(0, values.words().count())
+  (series, span) = (by_minute(values), minutes(0, values.words().count()))
   Study {
-    recording: Recording { name: "load", series: by_minute(values), span, interval: 1m },
+    recording: Recording { name: "load", series, span, interval: 1m, gap_after: 90s },
     incidents: incidents.map(((from, until)) => Incident {
       span: minutes(from, until),
       name: "Outage {from}",

@@ -2,6 +2,7 @@
 import csv
 import time
 import zone { Zone }
+import ./pace
 import ./replay { Span }
 import ./series { Reading, Series, Value }
 import ./verdict { Incident }
@@ -14,6 +15,8 @@ pub data Recording {
   span: Span,
   // The usual time from one row to the next.
   interval: Duration,
+  // The gap limit that its opening rows suggest.
+  gap_after: Duration,
 }
 
 pub data Problem { message: Text }
@@ -72,15 +75,6 @@ fn each_row(text: Str, handle: fn(Size, [Text]) fails Problem) -> List<Text> {
   }
 }
 
-// The median, so that neither gaps nor bursts sway it. With just one row, it's a minute.
-fn usual_interval(sorted_times: [Moment]) -> Duration {
-  var intervals = List<Duration>()
-  for i in 1..sorted_times.size { intervals.push(sorted_times[i] - sorted_times[i - 1]) }
-  if intervals.is_empty() { return 1m }
-  intervals.sort()
-  intervals[(intervals.size - 1) / 2]
-}
-
 pub fn parse_readings(text: Str, local: Zone) -> Recording {
   var readings = List<Reading>(), times = List<Moment>()
   header = each_row(text, (line, cells) => {
@@ -101,9 +95,10 @@ pub fn parse_readings(text: Str, local: Zone) -> Recording {
 
   times.sort()
   times.dedup()
-  interval = usual_interval(times)
+  interval = pace.usual_interval(times)
   span = Span { from: times[0], until: times[times.size - 1] + interval }
-  Recording { name: (header.get(1) else "value").trim(), series, span, interval }
+  name = (header.get(1) else "value").trim()
+  Recording { name, series, span, interval, gap_after: pace.guess_gap_limit(times) }
 }
 
 // Returns the incidents in the order that they began.

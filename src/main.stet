@@ -25,7 +25,7 @@ data Options {
   readings: cli.File?,
   incidents: cli.File?,
   night: Night?,    // the local hours that count as night (default 22-7)
-  gap: Interval?,   // a longer silence is a gap (default 1.5 times the usual interval)
+  gap: Interval?,   // a longer silence is a gap (default 1.5 times the first rows' interval)
   rule: cli.File?,  // start from this saved rule
   save: cli.File?,  // where s saves the rule (default alert-rule.json)
 } where (readings is none) == (incidents is none), "give both READINGS and INCIDENTS, or neither"
@@ -74,7 +74,17 @@ fn load(options: Options) -> App {
   }
 
   rule = Rule { ..start, gap_after: options.gap else start.gap_after }
-  App.new(study, rule, step, options.night else night)
+  var app = App.new(study, rule, step, options.night else night)
+  if options.gap is none and options.rule is none { warn_of_other_pace(edit app) }
+  app
+}
+
+// The limit was guessed from the opening rows. If most rows come at another pace, it may
+// take every silence for a gap, or overlook a lost reading.
+fn warn_of_other_pace(edit app: App) {
+  (usual, limit) = (app.study.recording.interval, app.rule().gap_after)
+  if usual <= limit < usual * 2 { return }
+  app.notice = "Most rows are {words.duration(usual)} apart, but the gap limit is {words.duration(limit)}. Set it with --gap."
 }
 
 fn Options.save_path(self) -> Path {

@@ -90,3 +90,33 @@ test "it won't save over an input, or start from a file that isn't a rule" {
   Env.arguments.extend([option, "load.csv"])
   expect main() == 1 and has_logged(message)
 }
+
+// Writes rows that are `step` seconds apart, and all have this value.
+fn rows(from: Int, count: Size, step: Int, value: Int) -> Text {
+  List.filled_by(count, i => "{from + i * step},{value}\n").join("")
+}
+
+test "readings that come later, and faster, don't change an earlier page" {
+  run_as_written()
+  later = each("", rows(1800, 40, 15, 1))
+  Fs.files["load.csv"] =
+    concat([rows(0, 10, 60, 1), rows(600, 10, 60, 9), rows(1200, 10, 60, 1), later])
+  Fs.files["incidents.csv"] = copy "600,1200".bytes
+
+  // The hold's steps start at the usual interval, so it takes more presses to reach 2m.
+  Stdin.after(1s, if later.is_empty() { "t5\rhhi" } else { "t5\rhhhhi" })
+  Stdin.after(2s, "q")
+  expect main() == 0 and Stdout.out.ends_with("above 5 for 2m\n")
+  expect last_screen().contains("paged 2m after it began")
+}
+
+test "it warns if the gap limit doesn't suit most of the file, unless the user chose it" {
+  run_as_written()
+  (step, options, is_warned) =
+    each((60, "", false), (90, "", false), (91, "", true), (45, "", true), (15, "--gap 90s", false))
+  Fs.files["load.csv"] = concat([rows(0, 10, 60, 1), rows(600, 40, step, 1)])
+  Env.arguments.extend(options.words().map(word => Text(word)))
+  Stdin.after(1s, "\x03")
+  _ = main()
+  expect last_screen().contains("apart, but the gap limit is 1m30s.") == is_warned
+}

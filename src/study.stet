@@ -26,6 +26,8 @@ pub fn Study.span(self) -> Span {
 // Returns a rule to start from, which the highest few readings breach, and a round step that takes
 // its threshold across the usual values in 10 to 100 presses.
 pub fn Study.first_guess(self) -> (Rule, Value) {
+  claim result.0.gap_after == @recording.gap_after
+
   var values = @recording.series.readings.map(reading => reading.value.units)
   values.sort()
   (low, high) = (values[values.size / 100], values[values.size - 1 - values.size / 100])
@@ -40,8 +42,7 @@ pub fn Study.first_guess(self) -> (Rule, Value) {
   var step = 1
   while spread / step >= 100 { step *= 10 }
 
-  // One missed reading makes a gap, but one that's a little late doesn't.
-  gap_after = @recording.interval * 3 / 2
+  gap_after = @recording.gap_after
   (
     Rule { threshold: Value.units(high / step * step), window: 0s, hold: 0s, gap_after },
     Value.units(step),

@@ -1,0 +1,45 @@
+// How often a file's rows come, and so how long a silence has to be to count as a gap.
+import ./replay { Replay, never_peeks }
+import ./rule { Rule }
+import ./series { Series }
+
+// The gap limit decides whether a silence counts toward the hold, so one that was worked out from
+// the whole file would let later readings change earlier pages. It's taken from just this many
+// rows, which is enough to outvote four gaps.
+const opening_rows = 10
+
+// The median, so that neither gaps nor bursts sway it. With just one row, it's a minute.
+pub fn usual_interval(sorted_times: [Moment]) -> Duration {
+  var intervals = List<Duration>()
+  for i in 1..sorted_times.size { intervals.push(sorted_times[i] - sorted_times[i - 1]) }
+  if intervals.is_empty() { return 1m }
+  intervals.sort()
+  intervals[(intervals.size - 1) / 2]
+}
+
+// One missed reading makes a gap, but one that's a little late doesn't.
+pub fn guess_gap_limit(sorted_times: [Moment]) -> Duration {
+  usual_interval(sorted_times.first_items(opening_rows)) * 3 / 2
+}
+
+// Two files whose first ten rows have the same times get the same gap limit. So with that limit, as
+// with one that the user chose, nothing after a reading changes the phase there.
+pub proof fn guess_never_peeks(
+  a: Series,
+  a_times: [Moment],
+  b: Series,
+  b_times: [Moment],
+  a_rule: Rule,
+  b_rule: Rule,
+  i: Size,
+) {
+  require a_times.size >= 10, b_times.size >= 10, a_times[..10] == b_times[..10]
+  require a_rule.gap_after == guess_gap_limit(a_times), b_rule.gap_after == guess_gap_limit(b_times)
+  require b_rule == Rule { ..a_rule, gap_after: b_rule.gap_after }
+  require i < a.readings.size, i < b.readings.size
+  require every seen in 0..=i { a.readings[seen] == b.readings[seen] }
+  claim a.means(a_rule.window)[i] == b.means(b_rule.window)[i]
+    and Replay.new(a, a_rule).samples[i].phase == Replay.new(b, b_rule).samples[i].phase
+
+  never_peeks(a, b, a_rule, i)
+}
