@@ -82,3 +82,24 @@ test "no text makes a parser panic" (cells: List<(Text, Text)>) {
   _ = refusal(text)
   _ = parse_incidents(text, berlin()) catch _ { [] }
 }
+
+type Minute = Int where 0 <= it <= 9
+
+test "a file's readings are the ones that were written, in any order" (
+  rows: List<(Minute, Value?)>,
+) {
+  text = rows
+    .map(((number, value)) => "{number * 60},{value.map(each => each.text()) else ""}\n")
+    .join("")
+  var written =
+    rows.filter_map(((number, value)) => Reading { at: minute(number), value: try value })
+  written.sort_by(reading => reading.at)
+  written.dedup()
+  if written.is_empty() {
+    expect refusal(text) == "it has no readings"
+  } else if Set.of(written.map(reading => reading.at)).size < written.size {
+    expect refusal(text).starts_with("it has two different values")
+  } else {
+    expect parse_readings(text, berlin()).series.readings == written
+  }
+}

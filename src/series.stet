@@ -19,9 +19,23 @@ pub data Conflict { at: Moment }
 
 // Puts the readings in order, and drops exact repeats.
 pub fn Series.new(take unsorted: List<Reading>) -> Series {
+  // No reading is lost, changed or made up.
+  claim if succeeds {
+    (every reading in old unsorted { result.readings.has(reading) })
+      and every reading in result.readings { (old unsorted).has(reading) }
+  }
+
+  claim fails == any one in old unsorted {
+    any other in old unsorted { one.at == other.at and one.value != other.value }
+  }
+
   unsorted.sort_by(reading => reading.at)
   var readings = List<Reading>()
-  for reading in unsorted {
+  for i, reading in unsorted {
+    invariant is_in_order(readings)
+    invariant every done in 0..i { readings.has(unsorted[done]) }
+    invariant every kept in readings { unsorted[..i].has(kept) }
+
     if readings.last() is some(last) and reading.at <= last.at {
       if reading != last { fail Conflict { at: reading.at } }
     } else {
