@@ -25,7 +25,7 @@ pub fn draw(edit frame: Frame, app: App) {
   }
 
   slots = List.filled_by(width, i => app.view.part(i, width))
-  columns = slots.map(slot => Column.new(app.current.replay, slot))
+  columns = plot.columns_across(app.current.replay, app.view, width)
   draw_incidents(edit frame, app, slots)
   draw_plot(edit frame, app, slots, columns, plot_rows)
   draw_gaps(edit frame, plot_rows + 1, columns)

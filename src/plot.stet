@@ -1,6 +1,6 @@
 // The curves in the chart. They're drawn in braille, which has 2 by 4 dots in each cell.
 import extra/tui { Frame, Style }
-import ./replay { Replay, Sample, Span }
+import ./replay { Replay, Sample, Span, parts_cover }
 import ./series { Value }
 import ./styles
 
@@ -66,7 +66,7 @@ fn extent_of(samples: [Sample]) -> Extent? {
 // reading a long recording from memory is most of the cost of a frame.
 pub type Column { sides: [Extent?; 2], pub readonly is_firing: Bool, pub readonly has_gap: Bool }
 
-pub fn Column.new(replay: Replay, slot: Span) -> Column {
+fn Column.new(replay: Replay, slot: Span) -> Column {
   Column {
     sides: [
       extent_of(joined_samples(replay, slot.part(0, 2))),
@@ -75,6 +75,30 @@ pub fn Column.new(replay: Replay, slot: Span) -> Column {
     is_firing: replay.is_firing_during(slot),
     has_gap: replay.has_gap(slot),
   }
+}
+
+// Returns the columns of a chart that shows `view`.
+pub fn columns_across(replay: Replay, view: Span, width: Size) -> List<Column> {
+  require width >= 1
+  claim result.size == width
+
+  // However short a gap is, and however much time a column covers, the column that it's in says so.
+  claim every at: Moment {
+    if view.has(at) and replay.is_gap(at) {
+      any i, column in result { view.part(i, width).has(at) and column.has_gap }
+    }
+  } by {
+    parts_cover(view, width, at)
+  }
+
+  // No other column does.
+  claim every i, column in result {
+    if column.has_gap {
+      any at: Moment { view.part(i, width).has(at) and replay.is_gap(at) }
+    }
+  }
+
+  List.filled_by(width, i => Column.new(replay, view.part(i, width)))
 }
 
 pub fn Column.is_empty(self) -> Bool { @sides.all(side => side is none) }

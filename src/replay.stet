@@ -7,12 +7,15 @@ import ./series { Mean, Series, Value }
 // A stretch of time that includes `from`, but not `until`.
 pub data Span { from: Moment, until: Moment }
 
+pub spec fn Span.has(self, at: Moment) -> Bool { @from <= at < @until }
+
 pub fn Span.length(self) -> Duration { @until - @from }
 pub fn Span.middle(self) -> Moment { @from + @length() / 2 }
 
 // Returns one of `count` equal parts, which together cover it exactly.
 pub fn Span.part(self, index: Int, count: Int) -> Span {
   require 0 <= index < count
+  claim if @from <= @until { @from <= result.from <= result.until <= @until }
 
   micros = i128(@length().micros())
   Span {
@@ -137,16 +140,36 @@ pub fn Replay.positions_during(self, span: Span) -> (Size, Size) {
 }
 
 pub fn Replay.is_firing_during(self, span: Span) -> Bool {
+  claim result
+    == any sample in @samples { sample.phase is :firing(_) and sample.span.overlaps(span) }
+
   @during(span).any(sample => sample.phase is :firing(_))
+}
+
+pub spec fn Replay.is_gap(self, at: Moment) -> Bool {
+  every sample in @samples { not sample.span.has(at) }
 }
 
 // Says whether any of this time lies in a gap, or outside the recording.
 pub fn Replay.has_gap(self, span: Span) -> Bool {
+  claim result == any at: Moment { span.has(at) and @is_gap(at) }
+
+  (first, end) = @positions_during(span)
   var known_until = span.from
-  for sample in @during(span) {
-    if sample.span.from > known_until { return true }
-    known_until = sample.span.until
+  for i in first..end {
+    invariant known_until == if i == first { span.from } else { @samples[i - 1].span.until }
+    invariant every at: Moment {
+      if span.from <= at < known_until { not @is_gap(at) }
+    }
+
+    if @samples[i].span.from > known_until {
+      prove span.has(known_until) and @is_gap(known_until)
+      return true
+    }
+
+    known_until = @samples[i].span.until
   }
 
+  prove if known_until < span.until { span.has(known_until) and @is_gap(known_until) }
   known_until < span.until
 }

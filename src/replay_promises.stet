@@ -43,3 +43,30 @@ proof fn keeps_firing(series: Series, means: [Mean], rule: Rule, first: Size, la
 
   if first < last { keeps_firing(series, means, rule, first, last - 1) }
 }
+
+// A moment is in a gap just when no reading came within the gap limit before it.
+pub proof fn gaps_are_silences(series: Series, rule: Rule, at: Moment) {
+  claim Replay.new(series, rule).is_gap(at)
+    == not any reading in series.readings { reading.at <= at < reading.at + rule.gap_after }
+}
+
+// Each moment of a span is in one of its parts, so none falls between two columns of the chart.
+pub proof fn parts_cover(span: Span, count: Int, at: Moment) {
+  require count >= 1, span.has(at)
+  claim any i in 0..count { span.part(i, count).has(at) }
+
+  first_parts_cover(span, count, at, count - 1)
+}
+
+proof fn first_parts_cover(span: Span, count: Int, at: Moment, last: Int) {
+  require 0 <= last < count, span.has(at), at < span.part(last, count).until
+  claim any i in 0..count { span.part(i, count).has(at) }
+
+  if last > 0 and at < span.part(last, count).from { first_parts_cover(span, count, at, last - 1) }
+}
+
+// And no moment is in two of them.
+pub proof fn parts_are_in_order(span: Span, count: Int, earlier: Int, later: Int) {
+  require span.from <= span.until, 0 <= earlier < later < count
+  claim span.part(earlier, count).until <= span.part(later, count).from
+}
