@@ -1,4 +1,5 @@
-import ./helpers { app_of }
+import ./app { Way }
+import ./helpers { app_of, minute, minutes }
 
 fn chart_of(app: App, columns: Int, rows: Int = 6) -> Frame {
   var frame = Frame.new((margin + columns, rows))
@@ -8,13 +9,8 @@ fn chart_of(app: App, columns: Int, rows: Int = 6) -> Frame {
 
 // Returns one row, without its label.
 fn lane(frame: Frame, row: Int) -> Text {
-  frame.text()
-    .lines()[row]
-    .char_list()
-    .map(letter => "{letter}")
-    .split_off(margin)
-    .join("")
-    .trim_end()
+  letters = frame.text().lines()[row].char_list()
+  letters[min(margin, letters.size)..].map(letter => "{letter}").join("").trim_end()
 }
 
 test "incidents, gaps and pages line up with the readings" {
@@ -54,4 +50,67 @@ test "a pinned rule has its own lane of pages" {
   app.change_hold(:forward)
   frame = chart_of(app, 6, 7)
   expect lane(frame, 4) == "    ▲" and lane(frame, 5) == " ☾ ▲━"
+}
+
+type Move = zoom(Way) | pan(Way) | to_incident | to_needless_page
+type Moves = List<Move> where it.size <= 12
+type Width = Int where 1 <= it <= 100
+type Minute = Int where 0 <= it < 240
+
+// Says, for each of the chart's columns, whether it shares any time with one of these spans.
+fn columns_touching(spans: [Span], view: Span, width: Size) -> List<Bool> {
+  edges = List.filled_by(width + 1, i => view.from + (view.until - view.from) * i / width)
+  List.filled_by(
+    width,
+    i => spans.any(span => max(span.from, edges[i]) < min(span.until, edges[i + 1])),
+  )
+}
+
+fn columns_marked(frame: Frame, row: Int, marks: Str) -> List<Bool> {
+  cells = lane(frame, row).char_list()
+  List.filled_by(
+    frame.columns - margin,
+    i => cells.get(i) is some(cell) and marks.contains("{cell}"),
+  )
+}
+
+test "after any zooming and panning, each lane marks just the columns that it should" (
+  lost: List<Minute>,
+  spikes: List<Minute>,
+  start: Minute,
+  moves: Moves,
+  width: Width,
+) {
+  values =
+    List.filled_by(240, m => if lost.has(m) { "_" } else if spikes.has(m) { "9" } else { "1" })
+  var app = app_of(values.join(" "), [(start, min(start + 3, 240))])
+
+  // A reading stays current for half of the next minute.
+  gaps = lost.map(m => Span {
+    from: minute(m) + if m == 0 or lost.has(m - 1) { 0s } else { 30s },
+    until: minute(m + 1),
+  })
+
+  pages = app.current.score.pages.map(page => Span { from: page.at, until: page.at + 1us })
+  for move in [Move.zoom(:forward)] + moves {
+    match move {
+      :zoom(way) => app.zoom(way)
+      :pan(way) => app.pan(way)
+      :to_incident => app.jump_to_incident(:forward)
+      :to_needless_page => app.jump_to_needless_page(:forward)
+    }
+
+    frame = chart_of(app, width)
+    expect columns_marked(frame, 0, "1━")
+      == columns_touching([minutes(start, start + 3)], app.view, width)
+    expect columns_marked(frame, 3, "░") == columns_touching(gaps, app.view, width)
+    expect columns_marked(frame, 4, "▲△!☾") == columns_touching(pages, app.view, width)
+  }
+}
+
+test "where pages share a column, the worst news shows" {
+  // Night ends at minute 420.
+  (spikes, mark) = each(([419, 421, 425, 427], "☾"), ([421, 425, 427], "!"), ([425, 427], "▲"))
+  values = List.filled_by(430, m => if spikes.has(m) { "9" } else { "1" })
+  expect lane(chart_of(app_of(values.join(" "), [(425, 430)]), 1), 4) == mark
 }

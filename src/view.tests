@@ -9,6 +9,8 @@ with Fs, Disk = FakeDisk.new()
 
 const up = "\x1b[A"
 const down = "\x1b[B"
+const right = "\x1b[C"
+const left = "\x1b[D"
 
 // Returns the text on the screen after these keys are typed.
 fn screen_after(edit app: App, keys: Str, size: (Int, Int) = (80, 24)) -> Text {
@@ -21,6 +23,17 @@ fn screen_after(edit app: App, keys: Str, size: (Int, Int) = (80, 24)) -> Text {
 
 // Looks for a phrase, however widely its words are spaced.
 fn shows(screen: Str, phrase: Str) -> Bool { screen.words().list().join(" ").contains(phrase) }
+
+// Returns the columns that are marked in the lane of gaps.
+fn gaps_shown(screen: Str) -> List<Int> {
+  (_, rest) = screen.cut_text("gaps ░ ")
+  var marked = List<Int>()
+  for column, cell in (rest else panic("there's no lane of gaps")).cut('\n').0.char_list() {
+    if cell == '░' { marked.push(column) }
+  }
+
+  marked
+}
 
 // There's a harmless spike, a long incident, a mild one, and one with no readings.
 fn small_app() -> App {
@@ -75,6 +88,19 @@ test "a jump says why things turned out as they did" {
     ("hn0", "1 page in all"),
   )
   expect shows(screen_after(edit app, keys), phrase)
+}
+
+test "one lost reading stays on the screen at every zoom, until it's panned out of sight" {
+  var app = app_of("1 ".repeat(5000) + "_ " + "1 ".repeat(4999), [])
+  _ = screen_after(edit app, each("", "p"))
+  for _ in 0..10 { expect gaps_shown(screen_after(edit app, "+")).size > 0 }
+
+  // The chart is now 15 minutes across 71 columns, and a press pans it by a quarter of that.
+  expect gaps_shown(screen_after(edit app, right)) == [20, 21, 22]
+  expect gaps_shown(screen_after(edit app, right + right)).is_empty()
+  expect gaps_shown(screen_after(edit app, left + left + left)) == [37, 38, 39, 40]
+  for _ in 0..10 { expect gaps_shown(screen_after(edit app, "-")).size > 0 }
+  expect app.view == app.study.span()
 }
 
 test "a long list scrolls to the incident that was jumped to" {
