@@ -2,7 +2,7 @@
 part replay_promises
 
 import ./rule { Phase, Rule }
-import ./series { Mean, Series, Value }
+import ./series { Mean, Series, Value, is_rounding_of }
 
 // A stretch of time that includes `from`, but not `until`.
 pub data Span { from: Moment, until: Moment }
@@ -99,6 +99,11 @@ pub fn Replay.new(series: Series, rule: Rule) -> Replay {
       and sample.phase == due_phase(series, series.means(rule.window), rule, i)
   }
 
+  claim every i, sample in result.samples {
+    sample.value == series.readings[i].value
+      and is_rounding_of(sample.average, series.means(rule.window)[i])
+  }
+
   means = series.means(rule.window)
   var samples = List<Sample>(), phase = Phase.healthy
   samples.reserve(means.size)
@@ -108,6 +113,10 @@ pub fn Replay.new(series: Series, rule: Rule) -> Replay {
     invariant every done, sample in samples {
       sample.span == current_span(series, rule, done)
         and sample.phase == due_phase(series, means, rule, done)
+    }
+
+    invariant every done, sample in samples {
+      sample.value == series.readings[done].value and is_rounding_of(sample.average, means[done])
     }
 
     silence = if i == 0 { 0s } else { reading.at - series.readings[i - 1].at }

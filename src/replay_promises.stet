@@ -70,3 +70,15 @@ pub proof fn parts_are_in_order(span: Span, count: Int, earlier: Int, later: Int
   require span.from <= span.until, 0 <= earlier < later < count
   claim span.part(earlier, count).until <= span.part(later, count).from
 }
+
+// An alert is never firing unless it paged, at the time that it says.
+pub proof fn Replay.alert_began_with_page(self, i: Size) {
+  require i < @samples.size
+  claim if @samples[i].phase is :firing(paged_at) {
+    any earlier in 0..=i {
+      @samples[earlier].is_page() and @samples[earlier].span.from == paged_at
+    }
+  }
+
+  if i > 0 { @alert_began_with_page(i - 1) }
+}

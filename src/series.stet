@@ -49,7 +49,17 @@ pub fn Series.new(take unsorted: List<Reading>) -> Series {
 // An average that hasn't been divided yet. The total is in a Value's smallest units.
 pub data Mean { total: i128, count: Size } where count >= 1
 
-pub fn Mean.rounded(self) -> Value { Value.units(Int(@total / @count)) }
+pub fn Mean.rounded(self) -> Value {
+  claim is_rounding_of(result, self)
+
+  Value.units(Int(@total / @count))
+}
+
+// Says whether `value` is this average, with the places after the sixth cut off.
+pub spec fn is_rounding_of(value: Value, mean: Mean) -> Bool {
+  cut_off = mean.total - value.units * mean.count
+  if mean.total >= 0 { 0 <= cut_off < mean.count } else { -mean.count < cut_off <= 0 }
+}
 
 // Says whether `mean` is the average of the newest reading in `past` and all others that are less
 // than `window` older.

@@ -35,11 +35,27 @@ pub fn judge(replay: Replay, incident: Span) -> Outcome {
       }
   }
 
+  // A lead is the time since a real page, whose alert went on into the incident.
+  claim if result is :already_firing(lead) {
+    lead > 0s
+      and (any sample in replay.samples {
+        sample.is_page() and incident.from - sample.span.from == lead
+      })
+      and every sample in replay.samples {
+        if sample.phase is :firing(paged_at)
+            and paged_at < incident.from
+            and sample.span.overlaps(incident) {
+          incident.from - paged_at == lead
+        }
+      }
+  }
+
   (first, end) = replay.positions_during(incident)
   for i in first..end {
     invariant every earlier in first..i { replay.samples[earlier].phase is not :firing(_) }
 
     :firing(paged_at) = replay.samples[i].phase else continue
+    proof replay.alert_began_with_page(i)
     if paged_at < incident.from { return :already_firing(incident.from - paged_at) }
     return :caught(paged_at - incident.from)
   }
