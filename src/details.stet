@@ -1,7 +1,7 @@
 // A sentence about whatever the user has jumped to, which says why it turned out as it did.
 import ./app { App }
 import ./replay { Sample, Span }
-import ./rule { Rule }
+import ./rule { Direction, Rule }
 import ./series { Value }
 import ./study { Trial }
 import ./verdict { Outcome }
@@ -40,15 +40,37 @@ fn explain(trial: Trial, outcome: Outcome, incident: Span) -> Text {
 }
 
 fn why_missed(rule: Rule, samples: [Sample]) -> Text {
-  waits = samples.filter_map(sample => if sample.phase is :pending(lasted) { lasted } else { none })
-  if waits.max() is some(longest) {
-    return "the breach held {words.rough_duration(longest)} of {words.duration(rule.hold)}"
+  match shortfall(rule.direction, samples) {
+    :too_short(longest) =>
+      "the breach held {words.rough_duration(longest)} of {words.duration(rule.hold)}"
+    :too_mild(nearest) => "{if rule.window == 0s { "it" } else { "the average" }} only reached {words.short_number(nearest)}"
+  }
+}
+
+// How near an alert that didn't fire came to it.
+type Shortfall = too_short(longest: Duration) | too_mild(nearest: Value)
+
+fn shortfall(direction: Direction, samples: [Sample]) -> Shortfall {
+  require not samples.is_empty()
+  claim if result is :too_short(longest) {
+    (any sample in samples { sample.phase == :pending(longest) }) and every sample in samples {
+      if sample.phase is :pending(lasted) { lasted <= longest }
+    }
   }
 
+  claim if result is :too_mild(nearest) {
+    (any sample in samples { sample.average == nearest }) and every sample in samples {
+      sample.phase is not :pending(_)
+        and if direction is :above { sample.average <= nearest } else { sample.average >= nearest }
+    }
+  }
+
+  waits = samples.filter_map(sample => if sample.phase is :pending(lasted) { lasted } else { none })
+  if waits.max() is some(longest) { return :too_short(longest) }
+
   averages: List<Value> = samples.map(sample => sample.average)
-  nearest = (if rule.direction is :above { averages.max() } else { averages.min() })
-    else panic("an incident with no readings was explained already")
-  "{if rule.window == 0s { "it" } else { "the average" }} only reached {words.short_number(nearest)}"
+  nearest = if direction is :above { averages.max() } else { averages.min() }
+  :too_mild(nearest else panic("there's at least one sample"))
 }
 
 // The rule may have changed since the user jumped here.

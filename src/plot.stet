@@ -51,7 +51,19 @@ fn joined_samples(replay: Replay, slot: Span) -> [Sample] {
 // The extremes in one column of dots. Drawing these means that zooming out loses no spike.
 data Extent { readings: Range, averages: Range }
 
+spec fn is_range_of(range: Range, values: [Value]) -> Bool {
+  values.has(range.low)
+    and values.has(range.high)
+    and every value in values { range.low <= value <= range.high }
+}
+
 fn extent_of(samples: [Sample]) -> Extent? {
+  claim (result is none) == samples.is_empty()
+  claim if result is some(extent) {
+    is_range_of(extent.readings, samples.map(sample => sample.value))
+      and is_range_of(extent.averages, samples.map(sample => sample.average))
+  }
+
   first = try samples.first()
   var readings = Range.of(first.value), averages = Range.of(first.average)
   for sample in samples {

@@ -135,6 +135,11 @@ pub fn Replay.new(series: Series, rule: Rule) -> Replay {
 
 // Returns the samples that say something about this time.
 pub fn Replay.during(self, span: Span) -> [Sample] {
+  claim every sample in result { sample.span.overlaps(span) and @samples.has(sample) }
+  claim every sample in @samples {
+    if sample.span.overlaps(span) { result.has(sample) }
+  }
+
   (first, end) = @positions_during(span)
   @samples[first..end]
 }
