@@ -82,3 +82,14 @@ pub proof fn Replay.alert_began_with_page(self, i: Size) {
 
   if i > 0 { @alert_began_with_page(i - 1) }
 }
+
+// Alerts fire in the order that they paged.
+pub proof fn Replay.alerts_are_in_order(self, earlier: Size, later: Size) {
+  require earlier <= later < @samples.size
+  claim if @samples[earlier].phase is :firing(first) and @samples[later].phase is :firing(second) {
+    first <= second
+  }
+
+  @alert_began_with_page(earlier)
+  if earlier < later { @alerts_are_in_order(earlier, later - 1) }
+}

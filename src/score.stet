@@ -2,7 +2,7 @@
 import zone { Zone }
 import ./night { Night }
 import ./replay { Replay, Span }
-import ./verdict { Incident, Outcome, judge }
+import ./verdict { Incident, Outcome, fired_during, judge, was_first_to_fire }
 
 pub type PageKind =
   | catch_of_incident
@@ -21,17 +21,10 @@ pub data Score {
   known_time: Duration,
 }
 
-// Says whether the alert that paged at this time was firing during the incident.
-spec fn fired_during(replay: Replay, paged_at: Moment, incident: Incident) -> Bool {
-  any sample in replay.samples {
-    sample.phase == :firing(paged_at) and sample.span.overlaps(incident.span)
-  }
-}
-
 // Returns the time of each page whose alert fired during some incident.
 fn needed_pages(replay: Replay, incidents: [Incident]) -> Set<Moment> {
   claim every at: Moment {
-    result.has(at) == any incident in incidents { fired_during(replay, at, incident) }
+    result.has(at) == any incident in incidents { fired_during(replay, at, incident.span) }
   }
 
   var needed = Set<Moment>()
@@ -42,7 +35,7 @@ fn needed_pages(replay: Replay, incidents: [Incident]) -> Set<Moment> {
 
 fn add_alerts(edit paged: Set<Moment>, replay: Replay, incident: Incident) {
   claim every at: Moment {
-    paged.has(at) == ((old paged).has(at) or fired_during(replay, at, incident))
+    paged.has(at) == ((old paged).has(at) or fired_during(replay, at, incident.span))
   }
 
   (first, end) = replay.positions_during(incident.span)
@@ -59,13 +52,18 @@ fn add_alerts(edit paged: Set<Moment>, replay: Replay, incident: Incident) {
 
 // Returns the time of each page that caught an incident.
 fn catching_pages(incidents: [Incident], outcomes: [Outcome]) -> Set<Moment> {
+  require outcomes.size == incidents.size
+  claim every at: Moment {
+    result.has(at) == any i, outcome in outcomes { outcome.paged_at(incidents[i].span) == at }
+  }
+
   var catching = Set<Moment>()
   for i, outcome in outcomes {
-    match outcome {
-      :caught(delay) => _ = catching.add(incidents[i].span.from + delay)
-      :already_firing(lead) => _ = catching.add(incidents[i].span.from - lead)
-      :missed => {}
+    invariant every at: Moment {
+      catching.has(at) == any done in 0..i { outcomes[done].paged_at(incidents[done].span) == at }
     }
+
+    if outcome.paged_at(incidents[i].span) is some(at) { _ = catching.add(at) }
   }
 
   catching
@@ -78,7 +76,12 @@ pub fn Score.new(replay: Replay, incidents: [Incident], night: Night, local: Zon
   claim every page in result.pages { page.is_at_night == night.has(local.to_local(page.at).time) }
   claim every page in result.pages {
     (page.kind is :needless)
-      == not any incident in incidents { fired_during(replay, page.at, incident) }
+      == not any incident in incidents { fired_during(replay, page.at, incident.span) }
+  }
+
+  claim every page in result.pages {
+    (page.kind is :catch_of_incident)
+      == any incident in incidents { was_first_to_fire(replay, page.at, incident.span) }
   }
 
   outcomes = incidents.map(incident => judge(replay, incident.span))

@@ -9,6 +9,28 @@ pub type Outcome =
   | already_firing(lead: Duration)
   | missed
 
+// Returns the time of the page that caught this incident.
+pub fn Outcome.paged_at(self, incident: Span) -> Moment? {
+  match self {
+    :caught(delay) => incident.from + delay
+    :already_firing(lead) => incident.from - lead
+    :missed => none
+  }
+}
+
+// Says whether the alert that paged at this time was firing during the incident.
+pub spec fn fired_during(replay: Replay, paged_at: Moment, incident: Span) -> Bool {
+  any sample in replay.samples {
+    sample.phase == :firing(paged_at) and sample.span.overlaps(incident)
+  }
+}
+
+pub spec fn was_first_to_fire(replay: Replay, paged_at: Moment, incident: Span) -> Bool {
+  fired_during(replay, paged_at, incident) and every other: Moment {
+    if fired_during(replay, other, incident) { paged_at <= other }
+  }
+}
+
 pub fn judge(replay: Replay, incident: Span) -> Outcome {
   // It's caught just when the alert was firing during it.
   claim (result is not :missed) == any sample in replay.samples {
@@ -50,12 +72,21 @@ pub fn judge(replay: Replay, incident: Span) -> Outcome {
       }
   }
 
+  // The credit goes to the first alert that fired during it.
+  claim if result.paged_at(incident) is some(at) { was_first_to_fire(replay, at, incident) }
+
   (first, end) = replay.positions_during(incident)
   for i in first..end {
     invariant every earlier in first..i { replay.samples[earlier].phase is not :firing(_) }
 
     :firing(paged_at) = replay.samples[i].phase else continue
     proof replay.alert_began_with_page(i)
+    prove every later in i..end {
+      if replay.samples[later].phase is :firing(other) { paged_at <= other }
+    } by {
+      replay.alerts_are_in_order(i, later)
+    }
+
     if paged_at < incident.from { return :already_firing(incident.from - paged_at) }
     return :caught(paged_at - incident.from)
   }
