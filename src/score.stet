@@ -1,7 +1,7 @@
 // What a rule would have meant for whoever was on call.
 import zone { Zone }
 import ./night { Night }
-import ./replay { Replay, Span }
+import ./replay { Replay, Sample, Span }
 import ./verdict { Incident, Outcome, fired_during, judge, was_first_to_fire }
 
 pub type PageKind =
@@ -12,13 +12,26 @@ pub type PageKind =
 
 pub data Page { at: Moment, kind: PageKind, is_at_night: Bool }
 
-pub data Score {
+pub type Score {
   // There's one for each incident, in their order.
-  outcomes: List<Outcome>,
-  pages: List<Page>,
-  firing_time: Duration,
+  pub readonly outcomes: List<Outcome>,
+  pub readonly pages: List<Page>,
+  pub readonly firing_time: Duration,
   // All the time that has data. Gaps are in neither of these.
-  known_time: Duration,
+  pub readonly known_time: Duration,
+}
+  claim is_in_order(@pages)
+
+spec fn is_in_order(pages: [Page]) -> Bool {
+  every later in 0..pages.size {
+    every earlier in 0..later { pages[earlier].at <= pages[later].at }
+  }
+}
+
+spec fn micros_in(samples: [Sample]) -> Int { samples.sum(sample => sample.span.length().micros()) }
+
+spec fn micros_firing(samples: [Sample]) -> Int {
+  samples.sum(sample => if sample.phase is :firing(_) { sample.span.length().micros() } else { 0 })
 }
 
 // Returns the time of each page whose alert fired during some incident.
@@ -84,11 +97,29 @@ pub fn Score.new(replay: Replay, incidents: [Incident], night: Night, local: Zon
       == any incident in incidents { was_first_to_fire(replay, page.at, incident.span) }
   }
 
+  claim result.known_time.micros() == micros_in(replay.samples)
+  claim result.firing_time.micros() == micros_firing(replay.samples)
+  claim 0s <= result.firing_time <= result.known_time
+
   outcomes = incidents.map(incident => judge(replay, incident.span))
   needed = needed_pages(replay, incidents)
   catching = catching_pages(incidents, outcomes)
   var pages = List<Page>(), firing_time = 0s, known_time = 0s
-  for sample in replay.samples {
+  for i, sample in replay.samples {
+    invariant is_in_order(pages)
+    invariant every page in pages { i > 0 and page.at <= replay.samples[i - 1].span.from }
+    invariant known_time.micros() == micros_in(replay.samples[..i])
+    invariant firing_time.micros() == micros_firing(replay.samples[..i])
+
+    // The samples don't overlap, so their total is too small to be clamped.
+    invariant 0s <= firing_time <= known_time
+      and known_time
+        <= if i == 0 {
+          0s
+        } else {
+          replay.samples[i - 1].span.until - replay.samples[0].span.from
+        }
+
     known_time += sample.span.length()
     if sample.phase is :firing(_) { firing_time += sample.span.length() }
     if not sample.is_page() { continue }
@@ -109,6 +140,11 @@ pub fn Score.new(replay: Replay, incidents: [Incident], night: Night, local: Zon
 }
 
 pub fn Score.pages_during(self, span: Span) -> [Page] {
+  claim every page in result { span.has(page.at) and @pages.has(page) }
+  claim every page in @pages {
+    if span.has(page.at) { result.has(page) }
+  }
+
   later = @pages[@pages.partition_point(page => page.at < span.from)..]
   later[..later.partition_point(page => page.at < span.until)]
 }
@@ -129,5 +165,12 @@ pub fn Score.needless_at_night(self) -> Int {
 
 // An alert that was already firing has no delay, so it can't flatter this.
 pub fn Score.worst_delay(self) -> Duration? {
+  claim (result is none) == every outcome in @outcomes { outcome is not :caught(_) }
+  claim if result is some(worst) {
+    @outcomes.has(:caught(worst)) and every outcome in @outcomes {
+      if outcome is :caught(delay) { delay <= worst }
+    }
+  }
+
   @outcomes.filter_map(outcome => if outcome is :caught(delay) { delay } else { none }).max()
 }

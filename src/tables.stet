@@ -36,6 +36,26 @@ fn count_cell(count: Int, warning: Style) -> (Text, Style) {
 }
 
 fn total_cell(total: Total, score: Score) -> (Text, Style) {
+  // Each row counts what its title says.
+  claim match total {
+    :caught => result.0
+      == "{score.outcomes.count(outcome => outcome is :caught(_) | :already_firing(_))}/{score.outcomes.size}"
+    :already_firing =>
+      result.0 == "{score.outcomes.count(outcome => outcome is :already_firing(_))}"
+    :missed => result.0 == "{score.outcomes.count(outcome => outcome is :missed)}"
+    :needless => result.0 == "{score.pages.count(page => page.kind is :needless)}"
+    :at_night => result.0
+      == "{score.pages.filter(page => page.is_at_night).count(page => page.kind is :needless)}"
+    :repeats => result.0 == "{score.pages.count(page => page.kind is :repeat)}"
+    :worst_delay => if score.worst_delay() is some(worst) {
+      result.0 == words.rough_duration(worst)
+    } else {
+      result.0 == "-"
+    }
+    // This is worked out in floats, and only tested.
+    :firing => true
+  }
+
   match total {
     :caught => ("{score.caught()}/{score.outcomes.size}", styles.strong)
     :already_firing => count_cell(score.already_firing(), styles.doubtful)
