@@ -22,22 +22,25 @@ pub type Focus = nothing | incident(Size) | page(Moment)
 pub type Dialog = closed | help | threshold | night | replace
 
 // The state is copied at each key, so the large parts are shared.
-pub data App {
-  study: Frozen<Study>,
-  night: Night,
-  current: Frozen<Trial>,
-  pinned: Frozen<Trial>? = none,
+pub type App {
+  pub readonly study: Frozen<Study>,
+  pub readonly night: Night,
+  pub readonly current: Frozen<Trial>,
+  pub readonly pinned: Frozen<Trial>? = none,
   // How far one press moves the threshold.
-  step: Value,
+  pub step: Value,
   // The time that the chart shows.
-  view: Span,
-  focus: Focus = :nothing,
+  pub view: Span,
+  pub focus: Focus = :nothing,
   // A message that stays until the next key.
-  notice: Text = "",
-  dialog: Dialog = :closed,
+  pub notice: Text = "",
+  pub dialog: Dialog = :closed,
   // What has been typed into the dialog.
-  typed: Text = "",
+  pub typed: Text = "",
 }
+  // Neither score is ever out of date.
+  claim @current.is_for(@study.value, @night)
+  claim if @pinned is some(other) { other.is_for(@study.value, @night) }
 
 pub fn App.new(take study: Study, rule: Rule, step: Value, night: Night) -> App {
   current = Frozen.of(Trial.new(study, rule, night))
@@ -112,8 +115,9 @@ pub fn App.enter_threshold(edit self) {
 
 // Both rules are scored again, so that they're still compared on equal terms.
 pub fn App.enter_night(edit self) {
-  @night = Night.parse(@typed) else return @notice.add("Those aren't hours from 0 to 23.")
-  @try_rule(@rule())
-  @pinned = @pinned.map(other => Frozen.of(Trial.new(@study.value, other.rule, @night)))
+  night = Night.parse(@typed) else return @notice.add("Those aren't hours from 0 to 23.")
+  current = Frozen.of(Trial.new(@study.value, @rule(), night))
+  pinned = @pinned.map(other => Frozen.of(Trial.new(@study.value, other.rule, night)))
+  (@night, @current, @pinned) = (night, current, pinned)
   @close_dialog()
 }

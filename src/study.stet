@@ -52,6 +52,11 @@ pub fn Study.first_guess(self) -> (Rule, Value) {
 // The fields can't be set from outside, so a score is never shown beside another rule.
 pub type Trial { pub readonly rule: Rule, pub readonly replay: Replay, pub readonly score: Score }
 
+pub spec fn Trial.is_for(self, study: Study, night: Night) -> Bool {
+  @replay == Replay.new(study.recording.series, @rule)
+    and @score == Score.new(@replay, study.incidents, night, study.local)
+}
+
 pub fn Trial.new(study: Study, rule: Rule, night: Night) -> Trial {
   claim result.rule == rule and result.replay == Replay.new(study.recording.series, rule)
   claim result.score == Score.new(result.replay, study.incidents, night, study.local)
