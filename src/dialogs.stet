@@ -65,6 +65,10 @@ fn ask(edit app: App, title: Str, hint: Str) -> Bool {
 
 // Saves the current rule, or asks first if that would replace a file.
 pub fn save(edit app: App, path: Path, may_replace: Bool = false) {
+  claim before rule_file.save(_, rule, night, _) {
+    rule == (old app).rule() and night == (old app).night
+  }
+
   app.close_dialog()
   rule_file.save(path, app.rule(), app.night, may_replace) catch e {
     if e.reason is :exists { app.dialog = :replace } else { app.notice = "Not saved: {e}" }

@@ -10,6 +10,7 @@ import zone
 import extra/term_ui as ui
 import ./app { App }
 import ./demo
+import ./dialogs
 import ./input
 import ./night { Night, usual_night }
 import ./rule { Interval, Rule }
@@ -38,6 +39,10 @@ Options is cli.Cli {
   rule as "--rule FILE",
   save as "--save FILE"
 }
+
+// Nothing else changes a file.
+claim never uses files except [files.read, dialogs.save]
+claim never uses dialogs.save except [view.show]
 
 type Failure { message: Text }
 

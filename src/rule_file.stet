@@ -48,6 +48,9 @@ pub fn decode(text: Str) -> (Rule, Night) {
 // Fails with :exists if there's a file already, unless it may be replaced.
 pub fn save(path: Path, rule: Rule, night: Night, may_replace: Bool) {
   claim if not may_replace { io.save never called }
+  claim before io.save(_, bytes) { bytes == encode(rule, night).bytes }
+  claim before io.save_new(_, bytes) { bytes == encode(rule, night).bytes }
+  claim if succeeds { io.save returned _ or io.save_new returned _ }
   claim never uses files except [io.save, io.save_new]
 
   text = encode(rule, night)

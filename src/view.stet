@@ -1,4 +1,5 @@
 // What the screen shows, and what each key does.
+import io
 import extra/term_ui as ui
 import extra/tui { Run }
 import ./app { App }
@@ -11,6 +12,11 @@ import ./words
 
 // This runs again after every key, so it changes the state only inside a handler.
 pub fn show(edit app: App, save_to: Path) {
+  // A file is replaced only in answer to a y, which is the key that was last asked about.
+  claim before io.save(_, _) {
+    last ui.is_pressed(key, _, _) returned true and key == :char('y')
+  }
+
   handle_keys(edit app, save_to)
   ui.with_size((_, rows) => ui.column(height: :fill, () => lay_out(app, rows)))
   dialogs.show(edit app, save_to)
