@@ -38,6 +38,14 @@ test "night is by the local clock, and only needless pages count" {
   expect score("9 1 9", [(2, 3)], local: tokyo).needless_at_night() == 0
 }
 
+test "night follows the clocks when they change" {
+  // On the third day, summer time starts at 02:00. Each page comes at 06:30 in UTC.
+  local = zone.parse_posix("GMT0BST,J3/2,J300") else panic("that's a zone")
+  day = "1 ".repeat(390) + "9 " + "1 ".repeat(1049)
+  expect score(day.repeat(3), [], local: local).pages.map(page => page.is_at_night)
+    == [true, true, false]
+}
+
 type Small = Int where 0 <= it <= 9
 type Start = Int where 0 <= it <= 30
 
