@@ -114,3 +114,44 @@ test "where pages share a column, the worst news shows" {
   values = List.filled_by(430, m => if spikes.has(m) { "9" } else { "1" })
   expect lane(chart_of(app_of(values.join(" "), [(425, 430)]), 1), 4) == mark
 }
+
+// Returns what's drawn in this color, in one row.
+fn colored(frame: Frame, row: Int, style: Style) -> Text {
+  frame.runs()[row]
+    .filter(run => run.style.color == style.color)
+    .map(run => run.text)
+    .join("")
+    .trim()
+}
+
+test "each incident has its own outcome's color" {
+  frame = chart_of(app_of("9 1 1 9 9 1", [(0, 1), (2, 3), (4, 5)]), 6)
+  expect [styles.good, styles.bad, styles.doubtful].map(style => colored(frame, 0, style))
+    == ["1", "2", "3"]
+}
+
+test "a pinned rule has its own threshold and its own time firing" {
+  var app = app_of("1 7 7 1 9 1", [])
+  app.pin()
+  app.move_threshold(3)
+  frame = chart_of(app, 6, 14)
+  expect lane(frame, 11) == "    ☾" and lane(frame, 12) == " ☾━ ☾"
+
+  // The plot has nine rows, from 9 down to 1.
+  expect colored(frame, 2, styles.setting).starts_with("8")
+  expect colored(frame, 5, styles.pinned).starts_with("5")
+}
+
+test "a spike that's averaged away is drawn faintly, above its average" {
+  var app = app_of("1 1 9 1 1 1", [])
+  app.move_threshold(4)
+  app.change_window(:forward)
+  frame = chart_of(app, 6, 13)
+  expect colored(frame, 2, styles.average) == "" and colored(frame, 2, styles.reading) != ""
+  expect colored(frame, 5, styles.average) != ""
+}
+
+test "the curve isn't joined to the reading before a gap" {
+  // This row has the threshold's line, and then the last reading, with no stroke down to it.
+  expect lane(chart_of(app_of("9 _ _ 1", []), 4), 2) == "⠉⠉⠉⣀"
+}

@@ -110,6 +110,14 @@ test "a long list scrolls to the incident that was jumped to" {
   expect shows(screen_after(edit app, "", (80, 60)), "11-30 of 30")
 }
 
+test "a list that has scrolled still says which incidents have no data" {
+  var app = app_of("1 ".repeat(28), List.filled_by(30, i => (i, i + 1)))
+  expect shows(
+    screen_after(edit app, "M"),
+    each("Outage 27 missed △", "Outage 28 missed ░", "Outage 29 missed, no data"),
+  )
+}
+
 test "a pinned rule keeps its score while the other is tuned" {
   var app = small_app()
   (keys, phrase) = each(

@@ -65,5 +65,5 @@ pub fn outcome_words(outcome: Outcome) -> Text {
 
 expect duration(0s) == "0s" and duration(90m) == "1h30m" and duration(49h + 1500ms) == "2d1h1.5s"
 expect rough_duration(1h + 61s) == "1h1m" and rough_duration(61500ms) == "1m1s"
-expect rough_duration(250ms) == "250ms"
+expect rough_duration(250ms) == "250ms" and rough_duration(25h + 59m) == "1d1h"
 expect short_number(123.456789) == "123.4567" and short_number(-2_540_000_000) == "-2.5G"
