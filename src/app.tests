@@ -57,3 +57,12 @@ test "jumps visit every miss and go round, even if two begin together" {
   expect visited == [:incident(1), :incident(2), :incident(3), :incident(1), :incident(3)]
   expect app.view == minutes(375, 435)
 }
+
+test "a jump brings a needless page into the middle, and zooming keeps it there" {
+  var app = app_of("1 ".repeat(100) + "9 " + "1 ".repeat(499), [])
+  app.jump_to_needless_page(:forward)
+  expect app.view == minutes(70, 130)
+  app.pan(:forward)
+  app.zoom(:forward)
+  expect app.view == minutes(85, 115)
+}

@@ -48,6 +48,17 @@ test "local times follow the file's order through the hour that comes twice" {
     ]
 }
 
+test "an incident can end in the repeat of the hour that it began in" {
+  incidents = parse_incidents("2026-10-25 02:40,2026-10-25 02:10", berlin())
+  expect incidents.map(incident => incident.span.length()) == [30m]
+}
+
+test "the gap limit comes from the earliest rows, even if they're last in the file or repeated" {
+  times = List.filled_by(10, i => i * 60) + List.filled_by(40, i => 600 + i * 15)
+  recording = parse_readings(times.reversed().map(at => "{at},1\n{at},1\n").join(""), berlin())
+  expect (recording.gap_after, recording.interval) == (90s, 15s)
+}
+
 test "a bad row is refused, with its line" {
   expect refusal("0,1\n60,{each("high", "inf", "1e13", "5%")}")
     .starts_with("line 2: expected a number")

@@ -84,6 +84,33 @@ test "a saved rule can be opened again, and an option overrides it" {
   expect Stdout.out.ends_with("page when the 2m average is above 42 for 1m\n")
 }
 
+test "a saved rule keeps its night, and --gap overrides its limit" {
+  run_as_written()
+  Stdin.after(1s, "z1-2\rsq")
+  expect main() == 0
+
+  Stdout.out.clear()
+  Env.arguments.extend(["--rule", "alert-rule.json", "--gap", "7m"])
+  Stdin.after(1s, "q")
+  expect main() == 0 and last_screen().contains("Night is 01:00-02:00. A silence over 7m is a gap.")
+}
+
+test "both files are read by the local clock" {
+  run_as_written()
+  Env.vars["TZ"] = "JST-9"
+  Fs.files["load.csv"] = copy "2026-06-01 12:00,1\n2026-06-01 12:01,9".bytes
+  Fs.files["incidents.csv"] = copy "2026-06-01 12:00,2026-06-01 12:02".bytes
+  Stdin.after(1s, "t5\ri")
+  Stdin.after(2s, "q")
+  expect main() == 0 and last_screen().contains("#1 Jun 01 12:00, 2m: paged 1m after it began")
+}
+
+test "it won't save over the incidents" {
+  run_as_written()
+  Env.arguments.extend(["--save", "incidents.csv"])
+  expect main() == 1 and has_logged("saving would replace incidents.csv")
+}
+
 test "it won't save over an input, or start from a file that isn't a rule" {
   run_as_written()
   (option, message) = each(("--save", "saving would replace load.csv"), ("--rule", "load.csv: "))

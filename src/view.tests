@@ -69,6 +69,10 @@ test "each key changes the rule, and the score follows" {
     ("whWH", "window off w/W hold 0s"),
     ("[" + down, "above 4.9"),
     ("b", "Outage 3 already firing"),
+    ("bb", "load above 5"),
+    ("\x1b[5~", "load above 15"),
+    ("\x1b[6~", "load above -5"),
+    ("]" + up, "load above 15"),
   )
   expect shows(screen_after(edit app, keys), phrase)
 }
@@ -86,6 +90,18 @@ test "a jump says why things turned out as they did" {
     ("nh", "this rule doesn't page at that moment"),
     ("hn", "This rule sends no needless pages."),
     ("hn0", "1 page in all"),
+  )
+  expect shows(screen_after(edit app, keys), phrase)
+}
+
+test "jumps go both ways, and pass over a repeat page" {
+  var app = app_of("9 1 9 1 9 1 9 1 1", [(2, 5), (7, 8), (8, 9)])
+  (keys, phrase) = each(
+    ("nn", "00:06: a needless"),
+    ("N", "00:06: a needless"),
+    ("NN", "00:00: a needless"),
+    ("I", "#3 "),
+    ("iiI", "#1 "),
   )
   expect shows(screen_after(edit app, keys), phrase)
 }
