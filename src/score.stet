@@ -28,10 +28,14 @@ spec fn is_in_order(pages: [Page]) -> Bool {
   }
 }
 
-spec fn micros_in(samples: [Sample]) -> Int { samples.sum(sample => sample.span.length().micros()) }
+spec fn sample_micros(sample: Sample) -> Int {
+  sample.span.until.micros() - sample.span.from.micros()
+}
+
+spec fn micros_in(samples: [Sample]) -> Int { samples.sum(sample => sample_micros(sample)) }
 
 spec fn micros_firing(samples: [Sample]) -> Int {
-  samples.sum(sample => if sample.phase is :firing(_) { sample.span.length().micros() } else { 0 })
+  samples.sum(sample => if sample.phase is :firing(_) { sample_micros(sample) } else { 0 })
 }
 
 // Returns the time of each page whose alert fired during some incident.

@@ -1,6 +1,7 @@
 // A Session runs the view with no terminal.
 import system { FakeDisk }
-import ./helpers { app_of }
+import ./helpers { app_of, study_of }
+import ./night { usual_night }
 import ./rule
 import ./rule_file
 import ./study { Trial }
@@ -208,5 +209,13 @@ test "whatever is pressed, each score belongs to its rule and the chart stays in
     for (_, trial) in app.trials() {
       expect trial.score == Trial.new(app.study.value, trial.rule, app.night).score
     }
+  }
+}
+
+// A rule file can be edited by hand to hold any lengths of time.
+test "any rule can be shown and explored" (start: rule.Rule) {
+  var app = App.new(study_of("1 9 _ _ 9 1 9", [(1, 3), (9, 10)]), start, 1, usual_night)
+  for keys in ["", "n", "m", "i+", "pwh", "WH-"] {
+    expect shows(screen_after(edit app, keys), "Time firing")
   }
 }
