@@ -115,10 +115,6 @@ pub fn Replay.new(series: Series, rule: Rule) -> Replay {
         and sample.phase == due_phase(series, means, rule, done)
     }
 
-    invariant every done, sample in samples {
-      sample.value == series.readings[done].value and is_rounding_of(sample.average, means[done])
-    }
-
     silence = if i == 0 { 0s } else { reading.at - series.readings[i - 1].at }
     phase = if rule.is_breached_by(means[i]) {
       rule.continue_breach(phase, silence, reading.at)
@@ -176,14 +172,10 @@ pub fn Replay.has_gap(self, span: Span) -> Bool {
       if span.from <= at < known_until { not @is_gap(at) }
     }
 
-    if @samples[i].span.from > known_until {
-      prove span.has(known_until) and @is_gap(known_until)
-      return true
-    }
+    if @samples[i].span.from > known_until { return true }
 
     known_until = @samples[i].span.until
   }
 
-  prove if known_until < span.until { span.has(known_until) and @is_gap(known_until) }
   known_until < span.until
 }

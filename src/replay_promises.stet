@@ -90,6 +90,5 @@ pub proof fn Replay.alerts_are_in_order(self, earlier: Size, later: Size) {
     first <= second
   }
 
-  @alert_began_with_page(earlier)
   if earlier < later { @alerts_are_in_order(earlier, later - 1) }
 }

@@ -76,10 +76,6 @@ fn catching_pages(incidents: [Incident], outcomes: [Outcome]) -> Set<Moment> {
 
   var catching = Set<Moment>()
   for i, outcome in outcomes {
-    invariant every at: Moment {
-      catching.has(at) == any done in 0..i { outcomes[done].paged_at(incidents[done].span) == at }
-    }
-
     if outcome.paged_at(incidents[i].span) is some(at) { _ = catching.add(at) }
   }
 

@@ -84,6 +84,7 @@ pub fn judge(replay: Replay, incident: Span) -> Outcome {
     prove every later in i..end {
       if replay.samples[later].phase is :firing(other) { paged_at <= other }
     } by {
+      // So the first alert that this loop finds is also the one that paged first.
       replay.alerts_are_in_order(i, later)
     }
 
