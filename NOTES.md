@@ -21,7 +21,7 @@
 - The rule is only checked when a reading arrives, so a page always comes at the time of one.
 - An incident includes its start and not its end, and so does the night. A page at the very start is caught with no delay. A night that ends when it starts is empty.
 - A page whose alert runs on into an incident isn't needless, however early it came. "Time firing" exposes a rule that abuses this. It's a share of the time that has data.
-- A repeat page is one whose alert fired during an incident that an earlier page had caught. It isn't counted as needless.
+- A repeat page is one whose alert fired during an incident that an earlier page had caught. It isn't counted as needless, and it's a catch instead if it was the first for another incident.
 - A needless page counts as at night by when it was sent, and not by how long it fired.
 - An outcome is followed by ░ if part of its incident has no data. Time before and after the recording is a gap.
 - Where pages share a column of the chart, a needless one at night shows first, then a needless one, a catch and a repeat.
@@ -29,6 +29,7 @@
 - The first screen warns if a guessed gap limit is below the whole file's usual interval, or is twice that or more.
 - A row with no value is the same as no row, except that it helps to set the usual interval, the gap limit and the chart's ends.
 - Rows may be in any order. A repeated reading is dropped, but two values for one time are refused, as is any row that can't be read.
-- A local time that the clocks skipped is refused. One that came twice is the first of the two that's later than the row above, or for an incident's end, than its start.
+- A local time that the clocks skipped is refused. One that came twice is the first of the two, unless that isn't later than the reading in the row above, or for an incident's end, than its start.
+- Delays are rounded down: to the second from 1s, to the minute from 1h, and to the hour from 1d.
 - The made-up month is in UTC, whatever the local zone.
 - Quitting doesn't save, but prints the last rule. The program won't start if it would save over its readings or incidents.
