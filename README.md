@@ -69,7 +69,7 @@ These hold for any readings, rule and incidents, once they've been read. The pro
 
 | Proved | Where the proof stops |
 |-|-|
-| The readings that are replayed are just those that were read, in order. They're refused just when two disagree about one moment. | Reading the CSV files is only tested. |
+| The readings that are replayed are just those that were read, in order. Two that disagree about one moment are refused. | Reading the CSV files is only tested. |
 | Whether the alert is healthy, waiting or firing at a reading depends only on the rule and the readings up to then. A guessed gap limit depends only on the times of the ten earliest rows. | The gap limit is part of the rule. So without `--gap` or `--rule`, a page among the first ten rows can depend on when the rest of those ten came. The first threshold is suggested from the whole file. That the program starts with the guessed limit is only tested. |
 | The average is exactly that of the real readings in the window. A breach pages at the first reading where it has lasted the hold, not counting gaps. Between two pages there's always a real reading with a healthy average, so a gap never splits a breach. | |
 | A moment is in a gap just when no reading came within the gap limit before it, and then the alert is neither healthy nor firing. At any zoom and width, a column of the chart is flagged just when some of its time is in a gap. | Drawing that flag as ░, and zooming and panning, are only tested. |

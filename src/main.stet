@@ -41,7 +41,8 @@ Options is cli.Cli {
 }
 
 // Nothing else changes a file.
-claim never uses files except [files.read, dialogs.save]
+claim never uses files except [files.read, rule_file.save]
+claim never uses rule_file.save except [dialogs.save]
 claim never uses dialogs.save except [view.show]
 
 type Failure { message: Text }
