@@ -147,3 +147,24 @@ test "it warns if the gap limit doesn't suit most of the file, unless the user c
   _ = main()
   expect last_screen().contains("apart, but the gap limit is 1m30s.") == is_warned
 }
+
+test "an incident after the recording has ended isn't caught by its last reading" {
+  run_as_written()
+  Fs.files["load.csv"] = concat([rows(0, 19, 60, 1), "1140,9\n"])
+  Fs.files["incidents.csv"] = copy "1440,1620".bytes
+  Env.arguments.extend(["--gap", "10m"])
+  Stdin.after(1s, "t5\ri")
+  Stdin.after(2s, "q")
+  expect main() == 0 and last_screen().contains("missed, as there are no readings at all")
+  expect last_screen().contains(" 5.0%")
+}
+
+test "rows with no value are a gap, even within the gap limit" {
+  run_as_written()
+  lost = List.filled_by(30, i => "{18_010 + i * 10},NaN\n").join("")
+  Fs.files["load.csv"] = concat([rows(0, 61, 300, 1), lost, rows(18_310, 5, 10, 1)])
+  Fs.files["incidents.csv"] = copy "18020,18280".bytes
+  Stdin.after(1s, "m")
+  Stdin.after(2s, "q")
+  expect main() == 0 and last_screen().contains("missed, as there are no readings at all")
+}
