@@ -23,11 +23,11 @@
 - A page whose alert runs on into an incident isn't needless, however early it came. "Time firing" exposes a rule that abuses this. It's a share of the time that has data.
 - A repeat page is one whose alert fired during an incident that an earlier page had caught. It isn't counted as needless, and it's a catch instead if it was the first for another incident.
 - A needless page counts as at night by when it was sent, and not by how long it fired.
-- An outcome is followed by ░ if part of its incident has no data. Time before and after the recording is a gap.
+- An outcome is followed by ░ if part of its incident has no data. Time before and after the recording is a gap, whatever the gap limit. The recording ends one usual interval after its last row.
 - Where pages share a column of the chart, a needless one at night shows first, then a needless one, a catch and a repeat.
 - The first threshold and its step are suggested from the whole file, and the gap limit from the times of its ten earliest rows. They're then plain settings, and the gap limit is saved with the rule, as are the night hours. `--gap` and `--night` override a saved rule's.
 - The first screen warns if a guessed gap limit is below the whole file's usual interval, or is twice that or more.
-- A row with no value is the same as no row, except that it helps to set the usual interval, the gap limit and the chart's ends.
+- A row with no value helps to set the usual interval, the gap limit and the chart's ends. If another row has a value for the same time, that one counts.
 - Rows may be in any order. A repeated reading is dropped, but two values for one time are refused, as is any row that can't be read.
 - A local time that the clocks skipped is refused. One that came twice is the first of the two, unless that isn't later than the reading in the row above, or for an incident's end, than its start.
 - Delays are rounded down: to the second from 1s, to the minute from 1h, and to the hour from 1d.

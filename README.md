@@ -62,7 +62,7 @@ incidents.csv has a start, an end and perhaps a name.
 
 Headers are optional. A time is ISO 8601, or Unix seconds or milliseconds. Values are kept to six decimal places, and must be within 9.2e12 of zero.
 
-A silence of more than 1.5 times the usual interval of the first ten rows is a gap, drawn as ░. If your readings come irregularly or change pace, set that limit yourself, as in `--gap 10m`. A gap pauses a breach: it doesn't end it, and doesn't count toward the hold.
+A silence of more than 1.5 times the usual interval of the first ten rows is a gap, drawn as ░. If your readings come irregularly or change pace, set that limit yourself, as in `--gap 10m`. Such a silence pauses a breach: it doesn't end it, and doesn't count toward the hold. A row with no value starts a gap at once, whatever the limit, but only the limit decides whether the hold is paused.
 
 ## What's proved
 These hold for any readings, rule and incidents, once they've been read. The proofs cover the calls that return: arithmetic and indexes that aren't proved safe are checked at run time.
@@ -72,7 +72,7 @@ These hold for any readings, rule and incidents, once they've been read. The pro
 | The readings that are replayed are just those that were read, in order. Two that disagree about one moment are refused. | Reading the CSV files is only tested. |
 | Whether the alert is healthy, waiting or firing at a reading depends only on the rule and the readings up to then. A guessed gap limit depends only on the times of the ten earliest rows. | The gap limit is part of the rule. So without `--gap` or `--rule`, a page among the first ten rows can depend on when the rest of those ten came. The first threshold is suggested from the whole file. That the program starts with the guessed limit is only tested. |
 | The average is exactly that of the real readings in the window. A breach pages at the first reading where it has lasted the hold, not counting gaps. Between two pages there's always a real reading with a healthy average, so a gap never splits a breach. | |
-| A moment is in a gap just when no reading came within the gap limit before it, and then the alert is neither healthy nor firing. At any zoom and width, a column of the chart is flagged just when some of its time is in a gap. | Drawing that flag as ░, and zooming and panning, are only tested. |
+| A moment is in a gap just when no reading came within the gap limit before it, or an empty row or the recording's end has come since, and then the alert is neither healthy nor firing. At any zoom and width, a column of the chart is flagged just when some of its time is in a gap. | Finding the empty rows and the end, drawing that flag as ░, and zooming and panning, are only tested. |
 | An incident is caught just when the alert was firing during it, and flagged just when that alert had paged before it began, with the time since that page. Otherwise its delay is the time until the first page during it. | Putting these into words is only tested. |
 | Every page is listed. It's a catch just when its alert was the first to fire during some incident, needless just when it fired during none, and otherwise a repeat. It's marked as at night just when its local time is in your night hours. | Finding that local time is only tested. |
 | Each count in the totals is of what its title says, the worst delay is the longest, and the time firing and the time with data are exact sums. | The percentage, the wording of the delay and where each total is drawn are only tested. |

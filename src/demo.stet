@@ -74,7 +74,7 @@ pub fn made_up_month() -> Study {
     readings.push(Reading { at: span.from + 1m * minute, value })
   }
 
-  series = Series.new(readings) catch _ { panic("each minute has one reading") }
+  series = Series.new(readings, [span.until]) catch _ { panic("each minute has one reading") }
   Study {
     recording: Recording { name: "checkout ms", series, span, interval: 1m, gap_after: 90s },
     incidents: Trouble.all.map(trouble => Incident {

@@ -14,7 +14,7 @@ pub fn minute(number: Int) -> Moment { Moment.epoch() + 1m * number }
 pub fn minutes(from: Int, until: Int) -> Span { Span { from: minute(from), until: minute(until) } }
 
 // Reads a value for each minute, as in "1 9 _ 9", where _ is a missing reading.
-pub fn by_minute(values: Str) -> Series {
+pub fn by_minute(values: Str, stops: [Moment] = []) -> Series {
   var readings = List<Reading>()
   for number, word in values.words().list() {
     if word == "_" { continue }
@@ -24,7 +24,7 @@ pub fn by_minute(values: Str) -> Series {
     })
   }
 
-  Series.new(readings) catch _ { panic("each minute has one reading") }
+  Series.new(readings, stops) catch _ { panic("each minute has one reading") }
 }
 
 // Pages at the first reading above 5, on a series that has one each minute.
@@ -32,7 +32,8 @@ pub const above_five = Rule { threshold: 5, window: 0s, hold: 0s, gap_after: 90s
 
 // Each incident is given by the minutes at which it starts and ends.
 pub fn study_of(values: Str, incidents: [(Int, Int)]) -> Study {
-  (series, span) = (by_minute(values), minutes(0, values.words().count()))
+  span = minutes(0, values.words().count())
+  series = by_minute(values, [span.until])
   Study {
     recording: Recording { name: "load", series, span, interval: 1m, gap_after: 90s },
     incidents: incidents.map(((from, until)) => Incident {

@@ -17,7 +17,7 @@ pub data Recording {
   interval: Duration,
   // The gap limit that its opening rows suggest.
   gap_after: Duration,
-}
+} where series.stops.has(span.until)
 
 pub data Problem { message: Text }
 
@@ -76,27 +76,30 @@ fn each_row(text: Str, handle: fn(Size, [Text]) fails Problem) -> List<Text> {
 }
 
 pub fn parse_readings(text: Str, local: Zone) -> Recording {
-  var readings = List<Reading>(), times = List<Moment>()
+  var readings = List<Reading>(), times = List<Moment>(), stops = List<Moment>()
   header = each_row(text, (line, cells) => {
     [when, amount] = cells else fail problem_at(line, "expected two columns, a time and a value")
     at = parse_time(when.trim(), local, times.last(), line)
     times.push(at)
     if parse_value(amount.trim()) is some(value) {
       readings.push(Reading { at, value })
-    } else if not no_value.has(amount.trim().lower_ascii()) {
+    } else if no_value.has(amount.trim().lower_ascii()) {
+      stops.push(at)
+    } else {
       fail problem_at(line, "expected a number within 9.2e12 of zero, or nothing for no reading")
     }
   })
 
   if readings.is_empty() { fail Problem { message: "it has no readings" } }
-  series = Series.new(readings) catch conflict {
-    fail Problem { message: "it has two different values for {conflict.at}" }
-  }
-
   times.sort()
   times.dedup()
   interval = pace.usual_interval(times)
   span = Span { from: times[0], until: times[times.size - 1] + interval }
+  stops.push(span.until)
+  series = Series.new(readings, stops) catch conflict {
+    fail Problem { message: "it has two different values for {conflict.at}" }
+  }
+
   name = (header.get(1) else "value").trim()
   Recording { name, series, span, interval, gap_after: pace.guess_gap_limit(times) }
 }

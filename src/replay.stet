@@ -33,8 +33,8 @@ pub fn Span.overlaps(self, other: Span) -> Bool {
   @from < other.until and other.from < @until
 }
 
-// What was known from one reading until the next, or until it went stale. Time that no sample
-// covers is a gap, and has no phase at all.
+// What was known from one reading until the next, or until it went stale or the data stopped. Time
+// that no sample covers is a gap, and has no phase at all.
 pub data Sample { span: Span, value: Value, average: Value, phase: Phase }
 
 pub fn Sample.is_page(self) -> Bool { @phase == :firing(@span.from) }
@@ -62,7 +62,7 @@ pub spec fn alerts_are_whole(samples: [Sample]) -> Bool {
   }
 }
 
-// How long the breach at reading `i` has been seen to last, not counting gaps.
+// How long the breach at reading `i` has been seen to last, less any silence over the limit.
 spec fn lasted(series: Series, means: [Mean], rule: Rule, i: Int) -> Duration {
   if not (0 < i < min(means.size, series.readings.size)) { return 0s }
   if not rule.is_breached_by(means[i - 1]) { return 0s }
@@ -79,17 +79,19 @@ spec fn due_phase(series: Series, means: [Mean], rule: Rule, i: Int) -> Phase {
   if so_far >= rule.hold { :firing(series.readings[i].at) } else { :pending(so_far) }
 }
 
-// The time for which reading `i` is the latest, and isn't stale.
+// The time for which reading `i` is the latest, isn't stale, and the data hasn't stopped.
 fn current_span(series: Series, rule: Rule, i: Size) -> Span {
   require i < series.readings.size
   claim result.from == series.readings[i].at and result.until <= result.from + rule.gap_after
   claim result.until == result.from + rule.gap_after
     or result.until == series.readings.get(i + 1)?.at
+    or result.until == series.first_stop_after(result.from)
 
   from = series.readings[i].at
-  stale_at = from + rule.gap_after
-  next = series.readings.get(i + 1) else return Span { from, until: stale_at }
-  Span { from, until: min(next.at, stale_at) }
+  var until = from + rule.gap_after
+  if series.readings.get(i + 1) is some(next) { until = min(until, next.at) }
+  if series.first_stop_after(from) is some(stop) { until = min(until, stop) }
+  Span { from, until }
 }
 
 pub fn Replay.new(series: Series, rule: Rule) -> Replay {

@@ -1,4 +1,4 @@
-import ./helpers { above_five, by_minute, minutes }
+import ./helpers { above_five, by_minute, minute, minutes }
 
 // Returns a letter for each reading: . is healthy, w is waiting, P is a page and f is still firing.
 fn phases(values: Str, rule: Rule) -> Text {
@@ -43,6 +43,13 @@ test "a gap neither restarts the wait nor counts toward it" {
 test "a reading goes stale" {
   expect Replay.new(by_minute("1 1 _ 1"), above_five).samples.map(sample => sample.span.length())
     == [1m, 90s, 90s]
+}
+
+test "a row with no value starts a gap, but changes no page" {
+  rule = Rule { ..above_five, hold: 2m, gap_after: 5m }
+  samples = Replay.new(by_minute("9 _ 9", [minute(1), minute(2)]), rule).samples
+  expect samples.map(sample => sample.span) == [minutes(0, 1), minutes(2, 7)]
+  expect samples[1].is_page()
 }
 
 test "there may be no readings" { expect phases("", above_five) == "" }

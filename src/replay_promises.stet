@@ -44,10 +44,13 @@ proof fn keeps_firing(series: Series, means: [Mean], rule: Rule, first: Size, la
   if first < last { keeps_firing(series, means, rule, first, last - 1) }
 }
 
-// A moment is in a gap just when no reading came within the gap limit before it.
+// A moment is in a gap just when no reading came within the gap limit before it, or the data has
+// stopped since.
 pub proof fn gaps_are_silences(series: Series, rule: Rule, at: Moment) {
-  claim Replay.new(series, rule).is_gap(at)
-    == not any reading in series.readings { reading.at <= at < reading.at + rule.gap_after }
+  claim Replay.new(series, rule).is_gap(at) == not any reading in series.readings {
+    reading.at <= at < reading.at + rule.gap_after
+      and every stop in series.stops { not (reading.at < stop <= at) }
+  }
 }
 
 // Each moment of a span is in one of its parts, so none falls between two columns of the chart.

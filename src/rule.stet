@@ -32,7 +32,7 @@ pub fn Rule.is_breached_by(self, mean: Mean) -> Bool {
 }
 
 // Returns the phase after a reading that's in breach, which comes `silence` after the last one. A
-// gap pauses a breach: it doesn't end it, and it doesn't count toward the hold.
+// silence over the gap limit pauses a breach: it doesn't end it, or count toward the hold.
 pub fn Rule.continue_breach(self, before: Phase, silence: Duration, now: Moment) -> Phase {
   lasted = match before {
     :healthy => 0s

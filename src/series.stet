@@ -5,8 +5,12 @@ pub type Value = Decimal(6)
 
 pub data Reading { at: Moment, value: Value }
 
-pub type Series { pub readonly readings: List<Reading> }
-  claim is_in_order(@readings)
+pub type Series {
+  pub readonly readings: List<Reading>,
+  // The moments at which the data is known to stop: a row with no value, or the recording's end.
+  pub readonly stops: List<Moment>,
+}
+  claim is_in_order(@readings) and @stops.is_sorted()
 
 pub spec fn is_in_order(readings: [Reading]) -> Bool {
   every later in 0..readings.size {
@@ -18,11 +22,15 @@ pub spec fn is_in_order(readings: [Reading]) -> Bool {
 pub data Conflict { at: Moment }
 
 // Puts the readings in order, and drops exact repeats.
-pub fn Series.new(take unsorted: List<Reading>) -> Series {
+pub fn Series.new(take unsorted: List<Reading>, stops: [Moment] = []) -> Series {
   // No reading is lost, changed or made up.
   claim if succeeds {
     (every reading in old unsorted { result.readings.has(reading) })
       and every reading in result.readings { (old unsorted).has(reading) }
+  }
+
+  claim if succeeds {
+    every at: Moment { result.stops.has(at) == stops.has(at) }
   }
 
   claim fails == any one in old unsorted {
@@ -43,7 +51,16 @@ pub fn Series.new(take unsorted: List<Reading>) -> Series {
     }
   }
 
-  Series { readings }
+  Series { readings, stops: stops.sorted() }
+}
+
+pub fn Series.first_stop_after(self, at: Moment) -> Moment? {
+  claim if result is some(first) { first > at and @stops.has(first) }
+  claim every stop in @stops {
+    if stop > at { result is some(first) and first <= stop }
+  }
+
+  @stops.get(@stops.partition_point(stop => stop <= at))
 }
 
 // An average that hasn't been divided yet. The total is in a Value's smallest units.
