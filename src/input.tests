@@ -48,6 +48,21 @@ test "local times follow the file's order through the hour that comes twice" {
     ]
 }
 
+test "the hour that comes twice is read whole from a file that has its newest row first" {
+  rows = ["03:00", "02:30", "02:00", "02:30", "02:00", "01:30"].map(at => "2026-10-25 {at},1")
+  expect listed(rows.join("\n")) == listed(rows.reversed().join("\n"))
+}
+
+test "a repeated row doesn't set the clocks back" {
+  expect listed("2026-10-25 02:10,1\n2026-10-25 02:10,1\n2026-10-25 02:20,9")
+    == ["2026-10-25T00:10:00Z 1", "2026-10-25T00:20:00Z 9"]
+}
+
+test "a time that came twice is refused if its row is out of order" {
+  rows = ["01:00", "01:30", "03:00", "03:30", "02:30"].map(at => "2026-10-25 {at},1")
+  expect refusal(rows.join("\n")).starts_with("line 5: this time came twice")
+}
+
 test "an incident can end in the repeat of the hour that it began in" {
   incidents = parse_incidents("2026-10-25 02:40,2026-10-25 02:10", berlin())
   expect incidents.map(incident => incident.span.length()) == [30m]
