@@ -129,3 +129,29 @@ test "a file's readings are the ones that were written, in any order" (
     expect parse_readings(text, berlin()).series.readings == written
   }
 }
+
+type RowsAnHour = Int where 1 <= it <= 6
+type Position = Int where 0 <= it <= 24
+
+test "local times are read as their true moments, oldest or newest first, with any repeats" (
+  rows_an_hour: RowsAnHour,
+  high: List<Position>,
+  repeated: List<Position>,
+  is_newest_first: Bool,
+) {
+  // The clocks go back halfway through these four hours.
+  start = time.Date { year: 2026, month: 10, day: 24 }.start_of_day() + 23h
+  written = List.filled_by(4 * rows_an_hour + 1, i => Reading {
+    at: start + 1h * i / rows_an_hour,
+    value: if high.any(each => each == i) { 9 } else { 1 },
+  })
+
+  var rows = List<Text>()
+  for i, reading in written {
+    row = "{berlin().format("%F %T", reading.at)},{reading.value}\n"
+    rows.push(row.repeat(1 + repeated.count(each => each == i)))
+  }
+
+  if is_newest_first { rows.reverse() }
+  expect parse_readings(rows.join(""), berlin()).series.readings == written
+}
