@@ -29,7 +29,7 @@
 - The first screen warns if a guessed gap limit is below the whole file's usual interval, or is twice that or more.
 - A row with no value helps to set the usual interval, the gap limit and the chart's ends. If another row has a value for the same time, that one counts.
 - Rows may be in any order. A repeated reading is dropped, but two values for one time are refused, as is any row that can't be read.
-- A local time that the clocks skipped is refused. One that came twice is the first of the two, unless that isn't later than the reading in the row above, or for an incident's end, than its start.
+- A local time that the clocks skipped is refused. Readings in an hour that came twice are told apart by the order of their rows, oldest or newest first, and are refused if they're out of order. If nothing shows the clocks going back, they're in the first of the two. So is an incident's time, unless it would then not end after it starts.
 - Delays are rounded down: to the second from 1s, to the minute from 1h, and to the hour from 1d.
 - The made-up month is in UTC, whatever the local zone.
 - Quitting doesn't save, but prints the last rule. The program won't start if it would save over its readings or incidents.

@@ -3,6 +3,7 @@ import csv
 import time
 import zone { Zone }
 import ./pace
+import ./repeated_hour { Row }
 import ./replay { Span }
 import ./series { Reading, Series, Value }
 import ./verdict { Incident }
@@ -29,21 +30,19 @@ const first_unix_ms = 100_000_000_000.0
 // Exports write these where they have no reading.
 const no_value: List<Text> = ["", "nan", "null", "none", "na", "n/a", "-"]
 
-// A time with no offset is local. If the clocks went back and it came twice, it's the first of the
-// two that's after `previous`.
-fn parse_time(cell: Str, local: Zone, previous: Moment?, line: Size) -> Moment {
+// A time with no offset is local. If the clocks went back and it came twice, this returns both.
+fn parse_time(cell: Str, local: Zone, line: Size) -> (Moment, Moment?) {
   unreadable = "expected a time such as 2026-03-02T09:30:00Z, or Unix seconds"
   if cell.to_float() is some(number) {
     ms = if number < first_unix_ms { number * 1000.0 } else { number }
-    return Moment.from_ms(
-      ms.round().to_int(0, time.max_millis) else fail problem_at(line, unreadable)
-    )
+    whole_ms = ms.round().to_int(0, time.max_millis) else fail problem_at(line, unreadable)
+    return (Moment.from_ms(whole_ms), none)
   }
 
   parsed = zone.parse_iso8601(cell) else fail problem_at(line, unreadable)
   match parsed.moment_in(local) {
-    :unique(at) => at
-    :ambiguous(first, second) => if previous is some(at) and first <= at { second } else { first }
+    :unique(at) => (at, none)
+    :ambiguous(first, second) => (first, second)
     :skipped(_, _) =>
       fail problem_at(line, "the clocks skipped this time, so add its offset, or set TZ")
   }
@@ -75,27 +74,33 @@ fn each_row(text: Str, handle: fn(Size, [Text]) fails Problem) -> List<Text> {
   }
 }
 
-pub fn parse_readings(text: Str, local: Zone) -> Recording {
-  var readings = List<Reading>(), times = List<Moment>(), stops = List<Moment>()
-  header = each_row(text, (line, cells) => {
-    [when, amount] = cells else fail problem_at(line, "expected two columns, a time and a value")
-    at = parse_time(when.trim(), local, times.last(), line)
-    times.push(at)
-    if parse_value(amount.trim()) is some(value) {
-      readings.push(Reading { at, value })
-    } else if no_value.has(amount.trim().lower_ascii()) {
-      stops.push(at)
-    } else {
-      fail problem_at(line, "expected a number within 9.2e12 of zero, or nothing for no reading")
-    }
-  })
+fn parse_row(line: Size, cells: [Text], local: Zone) -> Row {
+  [when, amount] = cells else fail problem_at(line, "expected two columns, a time and a value")
+  (at, again) = parse_time(when.trim(), local, line)
+  value = parse_value(amount.trim())
+  if value is none and not no_value.has(amount.trim().lower_ascii()) {
+    fail problem_at(line, "expected a number within 9.2e12 of zero, or nothing for no reading")
+  }
 
+  Row { line, at, again, value }
+}
+
+pub fn parse_readings(text: Str, local: Zone) -> Recording {
+  var rows = List<Row>()
+  header = each_row(text, (line, cells) => rows.push(parse_row(line, cells, local)))
+  repeated_hour.resolve(edit rows) catch e {
+    fail problem_at(e.line, "this time came twice, so add its offset, or put the rows in order")
+  }
+
+  readings = rows.filter_map(row => Reading { at: row.at, value: try row.value })
   if readings.is_empty() { fail Problem { message: "it has no readings" } }
+
+  var times = rows.map(row => row.at)
   times.sort()
   times.dedup()
   interval = pace.usual_interval(times)
   span = Span { from: times[0], until: times[times.size - 1] + interval }
-  stops.push(span.until)
+  stops = rows.filter(row => row.value is none).map(row => row.at) + [span.until]
   series = Series.new(readings, stops) catch conflict {
     fail Problem { message: "it has two different values for {conflict.at}" }
   }
@@ -110,8 +115,9 @@ pub fn parse_incidents(text: Str, local: Zone) -> List<Incident> {
   _ = each_row(text, (line, cells) => {
     [start, end, ..] =
       cells else fail problem_at(line, "expected a start, an end and perhaps a name")
-    from = parse_time(start.trim(), local, none, line)
-    until = parse_time(end.trim(), local, from, line)
+    (from, _) = parse_time(start.trim(), local, line)
+    (first_end, second_end) = parse_time(end.trim(), local, line)
+    until = if first_end <= from and second_end is some(later) { later } else { first_end }
     if until <= from {
       fail problem_at(line, "an incident has to end after it starts")
     }

@@ -58,6 +58,11 @@ test "a repeated row doesn't set the clocks back" {
     == ["2026-10-25T00:10:00Z 1", "2026-10-25T00:20:00Z 9"]
 }
 
+test "the clocks can go back during a gap of just an hour" {
+  expect listed("2026-10-25 02:00,1\n2026-10-25 02:10,2\n2026-10-25 02:10,3")
+    == ["2026-10-25T00:00:00Z 1", "2026-10-25T00:10:00Z 2", "2026-10-25T01:10:00Z 3"]
+}
+
 test "a time that came twice is refused if its row is out of order" {
   rows = ["01:00", "01:30", "03:00", "03:30", "02:30"].map(at => "2026-10-25 {at},1")
   expect refusal(rows.join("\n")).starts_with("line 5: this time came twice")
