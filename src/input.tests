@@ -102,6 +102,10 @@ test "incidents are sorted, and may have no name" {
   expect parse_incidents("", berlin()).is_empty()
 }
 
+test "a first incident with no start isn't taken for a header" {
+  expect parse_incidents("unknown,300,DB down\n600,700,Disk full", berlin()) fails Problem { .. }
+}
+
 test "an incident has to end after it starts" {
   expect parse_incidents(each("60,60", "60,0"), berlin()) fails Problem {
     message: "line 1: an incident has to end after it starts",
