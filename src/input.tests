@@ -164,3 +164,25 @@ test "local times are read as their true moments, oldest or newest first, with a
   if is_newest_first { rows.reverse() }
   expect parse_readings(rows.join(""), berlin()).series.readings == written
 }
+
+table Start | cell: Str {
+  unix      | "60"
+  iso       | "1970-01-01T00:01Z"
+  word      | "TBD"
+  mark      | "?"
+  blank     | ""
+  typo      | "6o"
+}
+
+test "every incident is listed, or else the file is refused" (
+  starts: List<Start>,
+  has_header: Bool,
+) {
+  rows = starts.map(start => "{start.cell},120,Outage\n").join("")
+  text = if has_header { "start,end,name\n" + rows } else { rows }
+  if starts.all(start => start is :unix | :iso) {
+    expect parse_incidents(text, berlin()).size == starts.size
+  } else {
+    expect parse_incidents(text, berlin()) fails Problem { .. }
+  }
+}
