@@ -28,6 +28,7 @@
 - The first threshold and its step are suggested from the whole file, and the gap limit from the times of its ten earliest rows. They're then plain settings, and the gap limit is saved with the rule, as are the night hours. `--gap` and `--night` override a saved rule's.
 - The first screen warns if a guessed gap limit is below the whole file's usual interval, or is twice that or more.
 - A row with no value helps to set the usual interval, the gap limit and the chart's ends. If another row has a value for the same time, that one counts.
+- The first row is a header if it starts with some text, and has no digit where a time belongs.
 - Rows may be in any order. A repeated reading is dropped, but two values for one time are refused, as is any row that can't be read.
 - A local time that the clocks skipped is refused. Readings in an hour that came twice are told apart by the order of their rows, oldest or newest first, and are refused if they're out of order. If nothing shows the clocks going back, they're in the first of the two. So is an incident's time, unless it would then not end after it starts.
 - Delays are rounded down: to the second from 1s, to the minute from 1h, and to the hour from 1d.

@@ -53,9 +53,11 @@ pub fn parse_value(text: Str) -> Value? {
   Value.read(text) else Value.from_float(try text.to_float(), :half_even)
 }
 
+fn has_digit(cell: Str) -> Bool { cell.bytes.any(byte => byte.is_digit()) }
+
 // Passes on each row's line number and cells, and returns the header, which is a first row with no
-// digit in its first cell.
-fn each_row(text: Str, handle: fn(Size, [Text]) fails Problem) -> List<Text> {
+// digit in the columns that hold times. Those come first.
+fn each_row(text: Str, time_columns: Size, handle: fn(Size, [Text]) fails Problem) -> List<Text> {
   var reader = csv.reader(text, csv.guess_separator(text)), header = List<Text>(), is_first = true
   loop {
     has_row = reader.next() catch e { fail Problem { message: "{e}" } }
@@ -63,7 +65,7 @@ fn each_row(text: Str, handle: fn(Size, [Text]) fails Problem) -> List<Text> {
     if reader.row.all(cell => cell.is_blank()) { continue }
 
     if is_first
-        and not reader.row[0].bytes.any(byte => byte.is_digit())
+        and not reader.row.first_items(time_columns).any(cell => has_digit(cell))
         and not reader.row[0].is_blank() {
       header = reader.row
     } else {
@@ -87,7 +89,8 @@ fn parse_row(line: Size, cells: [Text], local: Zone) -> Row {
 
 pub fn parse_readings(text: Str, local: Zone) -> Recording {
   var rows = List<Row>()
-  header = each_row(text, (line, cells) => rows.push(parse_row(line, cells, local)))
+  header =
+    each_row(text, time_columns: 1, (line, cells) => rows.push(parse_row(line, cells, local)))
   repeated_hour.resolve(edit rows) catch e {
     fail problem_at(e.line, "this time came twice, so add its offset, or put the rows in order")
   }
@@ -112,7 +115,7 @@ pub fn parse_readings(text: Str, local: Zone) -> Recording {
 // Returns the incidents in the order that they began.
 pub fn parse_incidents(text: Str, local: Zone) -> List<Incident> {
   var incidents = List<Incident>()
-  _ = each_row(text, (line, cells) => {
+  _ = each_row(text, time_columns: 2, (line, cells) => {
     [start, end, ..] =
       cells else fail problem_at(line, "expected a start, an end and perhaps a name")
     (from, _) = parse_time(start.trim(), local, line)
