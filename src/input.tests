@@ -106,6 +106,11 @@ test "a first incident with no start isn't taken for a header" {
   expect parse_incidents("unknown,300,DB down\n600,700,Disk full", berlin()) fails Problem { .. }
 }
 
+test "a semicolon or a bar in a name isn't taken for the separator" {
+  name = each("DB down; failover", "SEV1 | api | down")
+  expect parse_incidents("60,120,{name}", berlin()) == [Incident { span: minutes(1, 2), name }]
+}
+
 test "an incident has to end after it starts" {
   expect parse_incidents(each("60,60", "60,0"), berlin()) fails Problem {
     message: "line 1: an incident has to end after it starts",
