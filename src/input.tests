@@ -191,3 +191,28 @@ test "every incident is listed, or else the file is refused" (
     expect parse_incidents(text, berlin()) fails Problem { .. }
   }
 }
+
+table Mark  | symbol: Str {
+  comma     | ","
+  semicolon | ";"
+  tab       | "\t"
+  bar       | "|"
+}
+
+test "incidents read back as written, with any separator and any marks in their names" (
+  separator: Mark,
+  punctuation: List<List<Mark>>,
+  has_header: Bool,
+) {
+  names = punctuation.map(marks => "a" + marks.map(mark => "{mark.symbol} b").join(""))
+  between = separator.symbol
+  var text = ""
+  if has_header { text.add("start{between}end{between}name\n") }
+  for name in names {
+    quote = if name.contains(between) { "\"" } else { "" }
+    text.add("60{between}120{between}{quote}{name}{quote}\n")
+  }
+
+  expect parse_incidents(text, berlin())
+    == names.map(name => Incident { span: minutes(1, 2), name })
+}
