@@ -60,7 +60,7 @@ incidents.csv has a start, an end and perhaps a name.
     start,end,name
     2026-06-01T03:01:00Z,2026-06-01T03:20:00Z,Database failover
 
-Headers are optional. A time is ISO 8601, or Unix seconds or milliseconds. Values are kept to six decimal places, and must be within 9.2e12 of zero.
+Headers are optional, and semicolons, tabs or bars may stand for the commas. A time is ISO 8601, or Unix seconds or milliseconds. A plain number is always Unix time, so write 2026-06-01 and not 20260601. Values are kept to six decimal places, and must be within 9.2e12 of zero.
 
 A silence of more than 1.5 times the usual interval of the first ten rows is a gap, drawn as ░. If your readings come irregularly or change pace, set that limit yourself, as in `--gap 10m`. Such a silence pauses a breach: it doesn't end it, and doesn't count toward the hold. A row with no value starts a gap at once, whatever the limit, but only the limit decides whether the hold is paused.
 

@@ -53,12 +53,32 @@ pub fn parse_value(text: Str) -> Value? {
   Value.read(text) else Value.from_float(try text.to_float(), :half_even)
 }
 
+// Punctuation in a name can mislead the library's guess, so the separator has to set off a time.
+fn separator_of(text: Str) -> csv.Separator {
+  guess = csv.guess_separator(text)
+  choices: List<csv.Separator> = [guess, ',', ';', '\t', '|']
+  choices.first_where(separator => starts_with_time(text, separator)) else guess
+}
+
+// Looks at two rows, since the first may be a header.
+fn starts_with_time(text: Str, separator: csv.Separator) -> Bool {
+  var reader = csv.reader(text, separator)
+  for _ in 0..2 {
+    has_row = reader.next() catch _ { false }
+    if not has_row { return false }
+    cell = reader.row[0].trim()
+    if cell.to_float() is not none or zone.parse_iso8601(cell) is not none { return true }
+  }
+
+  false
+}
+
 fn has_digit(cell: Str) -> Bool { cell.bytes.any(byte => byte.is_digit()) }
 
 // Passes on each row's line number and cells, and returns the header, which is a first row with no
 // digit in the columns that hold times. Those come first.
 fn each_row(text: Str, time_columns: Size, handle: fn(Size, [Text]) fails Problem) -> List<Text> {
-  var reader = csv.reader(text, csv.guess_separator(text)), header = List<Text>(), is_first = true
+  var reader = csv.reader(text, separator_of(text)), header = List<Text>(), is_first = true
   loop {
     has_row = reader.next() catch e { fail Problem { message: "{e}" } }
     if not has_row { return header }
