@@ -16,6 +16,11 @@ test "a miss gives the average that came nearest, during the incident" {
     == "missed, as it only reached 6"
 }
 
+test "a miss's figure isn't rounded past the threshold" {
+  expect reason("1251000000 ".repeat(6), Rule { ..above_five, threshold: 1_260_000_000 })
+    == "missed, as it only reached 1251000000"
+}
+
 test "a miss gives the longest breach, and says if readings were lost" {
   patient = Rule { ..above_five, hold: 3m }
   expect reason("1 9 9 1 9 9", patient) == "missed, as the breach held 1m of 3m"
