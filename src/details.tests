@@ -21,6 +21,11 @@ test "a miss's figure isn't rounded past the threshold" {
     == "missed, as it only reached 1251000000"
 }
 
+test "a miss's figure reads back as the value that was reached" (value: Value) {
+  sentence = reason("{value} ".repeat(6), Rule { ..above_five, threshold: value })
+  expect Value.read(sentence.trim_prefix("missed, as it only reached ")) == value
+}
+
 test "a miss gives the longest breach, and says if readings were lost" {
   patient = Rule { ..above_five, hold: 3m }
   expect reason("1 9 9 1 9 9", patient) == "missed, as the breach held 1m of 3m"
