@@ -43,7 +43,8 @@ fn why_missed(rule: Rule, samples: [Sample]) -> Text {
   match shortfall(rule.direction, samples) {
     :too_short(longest) =>
       "the breach held {words.rough_duration(longest)} of {words.duration(rule.hold)}"
-    :too_mild(nearest) => "{if rule.window == 0s { "it" } else { "the average" }} only reached {words.short_number(nearest)}"
+    :too_mild(nearest) =>
+      "{if rule.window == 0s { "it" } else { "the average" }} only reached {words.number(nearest)}"
   }
 }
 
