@@ -1,4 +1,6 @@
-import ./helpers { app_of, minutes }
+import zone { Zone }
+import ./helpers { above_five, app_of, minutes }
+import ./night { usual_night }
 
 test "the threshold moves by a step that can be made finer, down to the last place" {
   var app = app_of("1 9", [])
@@ -30,6 +32,19 @@ test "windows and holds skip lengths that are too short to matter, and stop at e
   }
 
   expect (app.rule().window, app.rule().hold) == (0s, 720h)
+}
+
+fn app_at_pace(values: [Int], interval: Duration) -> App {
+  rows = List.filled_by(values.size, i => "{Moment.epoch() + interval * i},{values[i]}\n")
+  local = Zone.new_utc()
+  study = Study { recording: input.parse_readings(rows.join(""), local), incidents: [], local }
+  App.new(study, Rule { ..above_five, gap_after: study.recording.gap_after }, 1, usual_night)
+}
+
+test "a hold of a minute can be chosen if readings come a little over a minute apart" {
+  var app = app_at_pace([1, 9], each(60_002ms, 61s))
+  app.change_hold(:forward)
+  expect app.rule().hold == 1m
 }
 
 test "zooming and panning stay inside the study" {
