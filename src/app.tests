@@ -47,6 +47,14 @@ test "a hold of a minute can be chosen if readings come a little over a minute a
   expect app.rule().hold == 1m
 }
 
+type Millis = Int where 1000 <= it <= 86_400_000
+
+test "at any pace, the shortest hold ignores one high reading and pages for two" (pace: Millis) {
+  var app = app_at_pace([1, 9, 1, 9, 9, 1], 1ms * pace)
+  for way in [Way.forward, :forward, :back].first_items(each(1, 3)) { app.change_hold(way) }
+  expect app.current.score.pages.map(page => page.at) == [Moment.epoch() + 4ms * pace]
+}
+
 test "zooming and panning stay inside the study" {
   var app = app_of("1 ".repeat(120), [])
   app.zoom(:forward)
