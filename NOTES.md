@@ -19,6 +19,7 @@
 - An average that equals the threshold is healthy.
 - The window ends at the latest reading, and leaves out one that's exactly a window old. At the start, or after a gap, it averages however few readings it has.
 - The rule is only checked when a reading arrives, so a page always comes at the time of one.
+- The keys step through round windows and holds from 1s to 30d, and skip the short ones that would change nothing at the usual interval. A rule file can give any others.
 - An incident includes its start and not its end, and so does the night. A page at the very start is caught with no delay. A night that ends when it starts is empty.
 - A page whose alert runs on into an incident isn't needless, however early it came. "Time firing" exposes a rule that abuses this. It's a share of the time that has data.
 - A repeat page is one whose alert fired during an incident that an earlier page had caught. It isn't counted as needless, and it's a catch instead if it was the first for another incident.

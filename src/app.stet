@@ -72,7 +72,9 @@ pub fn App.change_window(edit self, way: Way) {
 }
 
 pub fn App.change_hold(edit self, way: Way) {
-  hold = next_length(@rule().hold, way, length => length >= @study.recording.interval)
+  // Every hold up to one interval pages at the second reading, so the longest stands for them all.
+  shortest = lengths.last_where(length => length <= @study.recording.interval) else 0s
+  hold = next_length(@rule().hold, way, length => length >= shortest)
   @try_rule(Rule { ..@rule(), hold })
 }
 
