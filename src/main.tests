@@ -168,3 +168,18 @@ test "rows with no value are a gap, even within the gap limit" {
   Stdin.after(2s, "q")
   expect main() == 0 and last_screen().contains("missed, as there are no readings at all")
 }
+
+fn start_from_rule(gap_after: Interval) {
+  saved = rule_file.encode(Rule { threshold: 5, window: 0s, hold: 0s, gap_after }, usual_night)
+  Fs.files["old.json"] = copy saved.bytes
+  Env.arguments.extend(["--rule", "old.json"])
+}
+
+test "it warns if a saved rule's gap limit would hide this file's gaps" {
+  run_as_written()
+  Fs.files["load.csv"] = concat([rows(0, 40, 10, 1), rows(800, 40, 10, 1)])
+  start_from_rule(450s)
+  Stdin.after(1s, "\x03")
+  _ = main()
+  expect last_screen().contains("Most rows are 10s apart, but the gap limit is 7m30s.")
+}
