@@ -183,3 +183,16 @@ test "it warns if a saved rule's gap limit would hide this file's gaps" {
   _ = main()
   expect last_screen().contains("Most rows are 10s apart, but the gap limit is 7m30s.")
 }
+
+test "a limit that hides a lost reading or invents a gap gets a warning, if guessed or saved" {
+  run_as_written()
+  step = each(10, 45, 46, 60, 90, 91, 300)
+  is_saved = each(false, true)
+  Fs.files["load.csv"] =
+    concat([rows(0, if is_saved { 0 } else { 10 }, 60, 1), rows(600, 40, step, 1)])
+  if is_saved { start_from_rule(90s) }
+  Stdin.after(1s, "\x03")
+  _ = main()
+  (invents_gap, hides_loss) = (step > 90, 2 * step <= 90)
+  expect last_screen().contains("Set it with --gap.") == (invents_gap or hides_loss)
+}
