@@ -27,7 +27,7 @@
 - An outcome is followed by ░ if part of its incident has no data. Time before and after the recording is a gap, whatever the gap limit. The recording ends one usual interval after its last row.
 - Where pages share a column of the chart, a needless one at night shows first, then a needless one, a catch and a repeat.
 - The first threshold and its step are suggested from the whole file, and the gap limit from the times of its ten earliest rows. They're then plain settings, and the gap limit is saved with the rule, as are the night hours. `--gap` and `--night` override a saved rule's.
-- The first screen warns if a guessed gap limit is below the whole file's usual interval, or is twice that or more.
+- The first screen warns if a guessed or saved gap limit is below the whole file's usual interval, or is twice that or more.
 - A row with no value helps to set the usual interval, the gap limit and the chart's ends. If another row has a value for the same time, that one counts.
 - The first row is a header if it starts with some text, and has no digit where a time belongs.
 - Rows may be in any order. A repeated reading is dropped, but two values for one time are refused, as is any row that can't be read.

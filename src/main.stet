@@ -81,12 +81,12 @@ fn load(options: Options) -> App {
 
   rule = Rule { ..start, gap_after: options.gap else start.gap_after }
   var app = App.new(study, rule, step, options.night else night)
-  if options.gap is none and options.rule is none { warn_of_other_pace(edit app) }
+  if options.gap is none { warn_of_other_pace(edit app) }
   app
 }
 
-// The limit was guessed from the opening rows. If most rows come at another pace, it may
-// take every silence for a gap, or overlook a lost reading.
+// The limit was guessed from the opening rows, or saved from what may be another file. If most rows
+// come at another pace, it may take every silence for a gap, or overlook a lost reading.
 fn warn_of_other_pace(edit app: App) {
   (usual, limit) = (app.study.recording.interval, app.rule().gap_after)
   if usual <= limit < usual * 2 { return }

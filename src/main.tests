@@ -79,7 +79,8 @@ test "a saved rule can be opened again, and an option overrides it" {
 
   Stdout.out.clear()
   Env.arguments = ["load.csv", "incidents.csv", "--rule", "alert-rule.json", "--night", "3-4"]
-  Stdin.after(1s, "q")
+  Stdin.after(1s, "0")  // Any key clears the warning about the saved gap limit.
+  Stdin.after(2s, "q")
   expect main() == 0 and last_screen().contains("Night is 03:00-04:00. A silence over 5m is a gap.")
   expect Stdout.out.ends_with("page when the 2m average is above 42 for 1m\n")
 }
