@@ -155,3 +155,12 @@ test "the curve isn't joined to the reading before a gap" {
   // This row has the threshold's line, and then the last reading, with no stroke down to it.
   expect lane(chart_of(app_of("9 _ _ 1", []), 4), 2) == "⠉⠉⠉⣀"
 }
+
+test "a missed incident isn't hidden by a caught one in the same column" {
+  frame = chart_of(app_of("1 1 9 1", [(0, 1), (2, 3)]), 1)
+  expect colored(frame, 0, styles.bad) == "1"
+}
+
+test "the numbers of two incidents don't run together" {
+  expect lane(chart_of(app_of("1 1 1 1", [(0, 1), (1, 3)]), 4), 0) == "1━2"
+}
