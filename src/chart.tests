@@ -164,3 +164,36 @@ test "a missed incident isn't hidden by a caught one in the same column" {
 test "the numbers of two incidents don't run together" {
   expect lane(chart_of(app_of("1 1 1 1", [(0, 1), (1, 3)]), 4), 0) == "1━2"
 }
+
+type Lasting = Int where 1 <= it <= 30
+
+test "however incidents crowd, each miss shows, and each number is on its own incident" (
+  starts: List<(Minute, Lasting)>,
+  spikes: List<Minute>,
+  width: Width,
+) {
+  // The first nine make sure that the others have two digits.
+  spans = List.filled_by(9, i => (i * 5, i * 5 + 1))
+    + starts.map(((from, lasting)) => (Int(from), from + lasting))
+  app = app_of(List.filled_by(240, m => if spikes.has(m) { "9" } else { "1" }).join(" "), spans)
+  frame = chart_of(app, width)
+  places = app.study.incidents.map(incident => columns_touching([incident.span], app.view, width))
+  colors = frame.runs()[0].flat_map(run => List.filled(run.text.char_count(), run.style.color))
+  for i, outcome in app.current.score.outcomes {
+    for column in 0..width {
+      if outcome is :missed and places[i][column] {
+        expect colors[margin + column] == styles.bad.color
+      }
+    }
+  }
+
+  var column = 0
+  for word in lane(frame, 0).replace("━", " ").split(' ') {
+    if word.to_int() is some(number) {
+      expect places.get(number - 1) is some(place)
+        and not place[column..column + word.size].has(false)
+    }
+
+    column += word.size + 1
+  }
+}
