@@ -26,6 +26,7 @@
 - A needless page counts as at night by when it was sent, and not by how long it fired.
 - An outcome is followed by ░ if part of its incident has no data. Time before and after the recording is a gap, whatever the gap limit. The recording ends one usual interval after its last row.
 - Where pages share a column of the chart, a needless one at night shows first, then a needless one, a catch and a repeat.
+- Where incidents share a column, a miss shows first, then one that was already firing. A number is left out if it has no room.
 - The first threshold and its step are suggested from the whole file, and the gap limit from the times of its ten earliest rows. They're then plain settings, and the gap limit is saved with the rule, as are the night hours. `--gap` and `--night` override a saved rule's.
 - The first screen warns if a guessed or saved gap limit is below the whole file's usual interval, or is twice that or more.
 - A row with no value helps to set the usual interval, the gap limit and the chart's ends. If another row has a value for the same time, that one counts.

@@ -7,6 +7,7 @@ import ./replay { Span }
 import ./score { Page, Score }
 import ./series { Value }
 import ./styles
+import ./verdict { Outcome }
 import ./words
 
 // The room for the labels on the left.
@@ -56,22 +57,40 @@ fn put_label(edit frame: Frame, row: Int, text: Str, style: Style = styles.quiet
   frame.put(margin - 1 - tui.display_width(text), row, text, style)
 }
 
+table severity(outcome: Outcome) -> Int {
+  :caught(_)         => 0
+  :already_firing(_) => 1
+  :missed            => 2
+}
+
+// Where incidents share a column, it goes to the first of those with the worst outcome.
+fn incident_in(app: App, slot: Span) -> Size? {
+  var here = List<Size>()
+  for i, incident in app.study.incidents {
+    if incident.span.overlaps(slot) { here.push(i) }
+  }
+
+  here.max_by(i => (severity(app.current.score.outcomes[i]), -i))
+}
+
 fn draw_incidents(edit frame: Frame, app: App, slots: [Span]) {
   put_label(edit frame, 0, "incident")
-  for i, incident in app.study.incidents {
-    first = slots.find_where(slot => slot.overlaps(incident.span)) else continue
-    width = slots.count(slot => slot.overlaps(incident.span))
+  owners = slots.map(slot => incident_in(app, slot))
+  var end = 0, free_from = 0
+  for run in owners.chunks_by(owner => owner) {
+    start = end
+    end += run.size
+    i = run[0] else continue
     style = Style { ..styles.of_outcome(app.current.score.outcomes[i]), background: styles.shade }
+    frame.put(margin + start, 0, "━".repeat(run.size), style)
 
-    // A number that doesn't fit would make its incident look longer than it was.
-    number = "{i + 1}"
-    text = if number.size <= width {
-      number + "━".repeat(width - number.size)
-    } else {
-      "━".repeat(width)
+    // A number that doesn't fit would make its incident look longer than it was, and two that touch
+    // would read as one.
+    (number, column) = ("{i + 1}", max(start, free_from))
+    if column + number.size <= end {
+      frame.put(margin + column, 0, number, style)
+      free_from = column + number.size + 1
     }
-
-    frame.put(margin + first, 0, text, style)
   }
 }
 
