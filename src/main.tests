@@ -197,3 +197,11 @@ test "a limit that hides a lost reading or invents a gap gets a warning, if gues
   (invents_gap, hides_loss) = (step > 90, 2 * step <= 90)
   expect last_screen().contains("Set it with --gap.") == (invents_gap or hides_loss)
 }
+
+test "a save that fails says why, even if the path is long" {
+  run_as_written()
+  Env.arguments.extend(["--save", "monitoring/alerts/production/checkout/latency/threshold.json"])
+  Stdin.after(1s, "s")
+  Stdin.after(2s, "q")
+  expect main() == 0 and last_screen().contains("no such file or folder")
+}
