@@ -205,3 +205,13 @@ test "a save that fails says why, even if the path is long" {
   Stdin.after(2s, "q")
   expect main() == 0 and last_screen().contains("no such file or folder")
 }
+
+test "a full disk is reported in full, whatever the length of the name" {
+  run_as_written()
+  Fs.free_bytes = 0
+  Env.arguments.extend(["--save", "r".repeat(each(1, 40, 60, 80, 200))])
+  Stdin.after(1s, "s")
+  Stdin.after(2s, "q")
+  expect main() == 0 and last_screen().contains("Not saved")
+  expect last_screen().contains("the disk is full")
+}
