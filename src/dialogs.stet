@@ -71,7 +71,12 @@ pub fn save(edit app: App, path: Path, may_replace: Bool = false) {
 
   app.close_dialog()
   rule_file.save(path, app.rule(), app.night, may_replace) catch e {
-    if e.reason is :exists { app.dialog = :replace } else { app.notice = "Not saved: {e}" }
+    if e.reason is :exists {
+      app.dialog = :replace
+    } else {
+      app.notice = "Not saved: {e.reason}: {e.path}"
+    }
+
     return
   }
 
