@@ -5,6 +5,7 @@ import zone { Zone }
 import ./pace
 import ./repeated_hour { Row }
 import ./replay { Span }
+import ./rule { Interval }
 import ./series { Reading, Series, Value }
 import ./verdict { Incident }
 
@@ -17,8 +18,8 @@ pub data Recording {
   // The usual time from one row to the next.
   interval: Duration,
   // The gap limit that its opening rows suggest.
-  gap_after: Duration,
-} where series.stops.has(span.until)
+  gap_after: Interval,
+} where not series.readings.is_empty() and series.stops.has(span.until)
 
 pub data Problem { message: Text }
 
