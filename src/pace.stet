@@ -42,5 +42,6 @@ pub proof fn guess_never_peeks(
   claim a.means(a_rule.window)[i] == b.means(b_rule.window)[i]
     and Replay.new(a, a_rule).samples[i].phase == Replay.new(b, b_rule).samples[i].phase
 
+  prove a_rule == b_rule
   never_peeks(a, b, a_rule, i)
 }
