@@ -1,9 +1,10 @@
 # Notes
 
 ## Open questions
-- **Should `--gap` be required?** Without it or `--rule`, the gap limit is guessed from the times of the ten earliest rows. So a page among those ten can depend on when the rest of them came, which falls short of rule 1. No later row can change a page. A guess that never looked ahead would have to trust the first interval, and would hide gaps in a file that opens with an outage, against rule 5.
-- **Does a gap break a breach?** The spec says that one unbroken breach is one page, and that a gap is never healthy. So here a gap pauses a breach: it can't end one or cause a second page, and its time doesn't count toward the wait. A pager that resolves an alert when the data stops would send more pages than this shows.
-- **Is the alert firing during a gap?** Here nobody knows, so it gets no credit. An incident that lies wholly in a gap is missed, and marked "no data".
+- **Should `--gap` be required?** Without it or `--rule`, the gap limit is guessed from the times of the ten earliest rows. So a page among those ten can depend on when the rest of them came, which falls short of rule 1. No later row can change a page. A guess that never looked ahead would have to trust the first interval, and would hide gaps in a file that opens with an outage, against rule 5. Any one limit also hides short gaps in a stretch whose rows come faster, and there's no warning unless that stretch has most of the rows.
+- **Does a gap break a breach?** The spec says that one unbroken breach is one page, and that a gap is never healthy. So here a gap pauses a breach: it can't end one or cause a second page, and a silence over the gap limit doesn't count toward the wait. That's so however long the gap is, so a page before three days of silence counts as already firing for an incident just after them. A pager that resolves an alert when the data stops would send more pages than this shows.
+- **Should a row with no value pause the hold?** Here it's always a gap on the chart and in the scores, but the hold runs on if the readings on each side are within the gap limit. Otherwise a file with an empty row between every two readings could never page with a hold, even with `--gap`.
+- **Is the alert firing during a gap?** Here nobody knows, so it gets no credit. An incident that lies wholly in a gap is missed, and marked "no data". But where rows are simply absent, the gap only starts at the gap limit, so an incident that begins before then still gets the last reading's state.
 - **Is an incident caught if the alert was already firing?** Here it is, but it's flagged, counted on a line of its own, and has no delay.
 
 ## What must always hold

@@ -69,16 +69,16 @@ These hold for any readings, rule and incidents, once they've been read. The pro
 
 | Proved | Where the proof stops |
 |-|-|
-| The readings that are replayed are just those that were read, in order. Two that disagree about one moment are refused. | Reading the CSV files is only tested. |
+| The readings that are replayed are just those that were read, in order. Two that disagree about one moment are refused. | Reading the CSV files, and placing local times in an hour that came twice, are only tested. |
 | Whether the alert is healthy, waiting or firing at a reading depends only on the rule and the readings up to then. A guessed gap limit depends only on the times of the ten earliest rows. | The gap limit is part of the rule. So without `--gap` or `--rule`, a page among the first ten rows can depend on when the rest of those ten came. The first threshold is suggested from the whole file. That the program starts with the guessed limit is only tested. |
-| The average is exactly that of the real readings in the window. A breach pages at the first reading where it has lasted the hold, not counting gaps. Between two pages there's always a real reading with a healthy average, so a gap never splits a breach. | |
+| The average is exactly that of the real readings in the window. A breach pages at the first reading where it has lasted the hold, not counting silences over the gap limit. Between two pages there's always a real reading with a healthy average, so a gap never splits a breach. | |
 | A moment is in a gap just when no reading came within the gap limit before it, or an empty row or the recording's end has come since, and then the alert is neither healthy nor firing. At any zoom and width, a column of the chart is flagged just when some of its time is in a gap. | Finding the empty rows and the end, drawing that flag as ░, and zooming and panning, are only tested. |
 | An incident is caught just when the alert was firing during it, and flagged just when that alert had paged before it began, with the time since that page. Otherwise its delay is the time until the first page during it. | Putting these into words is only tested. |
 | Every page is listed. It's a catch just when its alert was the first to fire during some incident, needless just when it fired during none, and otherwise a repeat. It's marked as at night just when its local time is in your night hours. | Finding that local time is only tested. |
 | Each count in the totals is of what its title says, the worst delay is the longest, and the time firing and the time with data are exact sums. | The percentage, the wording of the delay and where each total is drawn are only tested. |
 | The current and the pinned score are always those of their own rules, with the current night hours. | What each key does to the rule is only tested. |
 | The chart and the reason for a miss are given each reading's own value, and its average cut to six places. Of the readings that they look at, the chart finds the true extremes, and the reason finds the longest breach, or else the nearest average. | Choosing a column's readings, drawing the curves and wording the reason are only tested. |
-| Saving writes the current rule and night hours. It replaces a file only straight after you press `y`, and nothing else changes a file. | That you're shown the question first, that the JSON reads back the same, and that it won't save over an input are only tested. |
+| Saving writes the current rule and night hours. It replaces a file only straight after you press `y`, and nothing else changes a file. | That you're shown the question first, that it writes to the file you named, that the JSON reads back the same, and that it won't save over an input are only tested. |
 
 Scoring is also compared with two slow models. One has a reading each minute. The other has uneven readings and varies the gap limit, the night and the zone, and it checks repeats and every total. The chart's lanes of incidents, gaps and pages are checked column by column, after random zooming and panning.
 
