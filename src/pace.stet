@@ -43,5 +43,6 @@ pub proof fn guess_never_peeks(
     and Replay.new(a, a_rule).samples[i].phase == Replay.new(b, b_rule).samples[i].phase
 
   prove a_rule == b_rule
+
   never_peeks(a, b, a_rule, i)
 }
