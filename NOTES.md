@@ -1,22 +1,26 @@
 # Notes
 
 ## Open questions
-- **Should `--gap` be required?** Without it or `--rule`, the gap limit is guessed from the times of the ten earliest rows. So a page among those ten can depend on when the rest of them came, which falls short of rule 1. No later row can change a page. A guess that never looked ahead would have to trust the first interval, and would hide gaps in a file that opens with an outage, against rule 5. Any one limit also hides short gaps in a stretch whose rows come faster, and there's no warning unless that stretch has most of the rows.
-- **Does a gap break a breach?** The spec says that one unbroken breach is one page, and that a gap is never healthy. So here a gap pauses a breach: it can't end one or cause a second page, and a silence over the gap limit doesn't count toward the wait. That's so however long the gap is, so a page before three days of silence counts as already firing for an incident just after them. A pager that resolves an alert when the data stops would send more pages than this shows.
-- **Should a row with no value pause the hold?** Here it's always a gap on the chart and in the scores, but the hold runs on if the readings on each side are within the gap limit. Otherwise a file with an empty row between every two readings could never page with a hold, even with `--gap`.
-- **Is the alert firing during a gap?** Here nobody knows, so it gets no credit. An incident that lies wholly in a gap is missed, and marked "no data". But where rows are simply absent, the gap only starts at the gap limit, so an incident that begins before then still gets the last reading's state.
-- **Is an incident caught if the alert was already firing?** Here it is, but it's flagged, counted on a line of its own, and has no delay.
+None.
 
 ## What must always hold
-1. The rule never peeks: whether I'm paged at some moment depends only on the readings up to that moment.
+1. The rule never peeks: whether I'm paged at some moment depends only on the readings up to that moment, and on the rule, which includes its gap limit.
 2. One unbroken breach pages me once, as soon as it has lasted long enough, and never sooner.
 3. An incident is caught only if the alert was firing during it.
 4. An alert that was already firing never passes for instant detection.
 5. A gap is never taken for healthy readings, and I can see it at every zoom.
 6. A page is needless just when its alert fired during no incident, and those that came in my night are counted apart.
 7. The rule that I save is the rule on the screen, and saving replaces no file of mine without asking.
+8. A row's figures in the list of best rules are exactly what that rule scores once I choose it.
+9. No rule that was tried beats a listed one, by being better in noise, detected or lag and no worse in the other two.
+10. Searching never loses my pinned rule, and changes my rule only when I press Enter.
 
 ## Other rules
+- `--gap` is optional. Without it or `--rule`, the gap limit is guessed from the times of the ten earliest rows, so a page among those ten can depend on when the rest of them came. No later row can change a page.
+- No gap ends a breach, however long it is. So a page before three days of silence is already firing for an incident just after them.
+- An empty row alone doesn't pause the hold. It's a gap on the chart and in the scores, but the hold runs on if the readings on each side are within the gap limit.
+- A gap earns no credit. An incident that lies wholly in one is missed, and marked "no data". Where rows are simply absent, the gap only starts at the gap limit, and until then the last reading's state stands.
+- An incident whose alert was already firing is caught, but it's flagged, counted on a line of its own, and has no delay.
 - An average that equals the threshold is healthy.
 - The window ends at the latest reading, and leaves out one that's exactly a window old. At the start, or after a gap, it averages however few readings it has.
 - The rule is only checked when a reading arrives, so a page always comes at the time of one.
@@ -28,7 +32,7 @@
 - An outcome is followed by ░ if part of its incident has no data. Time before and after the recording is a gap, whatever the gap limit. The recording ends one usual interval after its last row.
 - Where pages share a column of the chart, a needless one at night shows first, then a needless one, a catch and a repeat.
 - Where incidents share a column, a miss shows first, then one that was already firing. A number is left out if it has no room.
-- The first threshold and its step are suggested from the whole file, and the gap limit from the times of its ten earliest rows. They're then plain settings, and the gap limit is saved with the rule, as are the night hours. `--gap` and `--night` override a saved rule's.
+- The first threshold and its step are suggested from the whole file. They and a guessed gap limit are then plain settings, and the gap limit is saved with the rule, as are the night hours. `--gap` and `--night` override a saved rule's.
 - The first screen warns if a guessed or saved gap limit is below the whole file's usual interval, or is twice that or more.
 - A row with no value helps to set the usual interval, the gap limit and the chart's ends. If another row has a value for the same time, that one counts.
 - The first row is a header if it starts with some text, and has no digit where a time belongs.
@@ -37,3 +41,10 @@
 - Delays are rounded down: to the second from 1s, to the minute from 1h, and to the hour from 1d.
 - The made-up month is in UTC, whatever the local zone.
 - Quitting doesn't save, but prints the last rule. The program won't start if it would save over its readings or incidents.
+- `f` tries every combination of these, with the current direction, gap limit and night hours: the current threshold and 30 steps on each side, less any that's out of range; and the current window and hold, with all that their keys step through from off and 0s, up to 1h or 60 usual intervals, whichever is longer.
+- Noise is needless pages plus repeats, and a needless page at night counts twice. An incident is detected if it's caught, unless the page that caught it came over 1h before it began. Its lag is the time between its start and that page, late or early, and a rule's lag is the mean over those that it detects, shown rounded like a delay.
+- The list's "already firing" counts only detected incidents, so it can be lower than the main screen's.
+- The rules that detect something are ordered by least noise, most detected and least lag, all unrounded, and then by least time firing, shortest window, shortest hold, threshold nearest the current one and lowest threshold. The first is listed. A later one is listed just if it detects more than the last one listed, or as many with a lag that's lower by a tenth or more. Nothing is lower than zero.
+- The list says that better rules may lie beyond if a listed rule has the highest or lowest threshold that was tried. With no incidents, or no rule that detects one, there's a message and no list.
+- Enter makes the selected rule current. If that changes the rule and nothing is pinned, the old rule is pinned. Esc closes the list or cancels the search, and changes nothing. The main screen's keys do nothing meanwhile.
+- A search takes under 2 seconds on the made-up month, and under 20 on 90 days of 15-second readings. It shows its progress, and Esc cancels it within a second.
