@@ -4,17 +4,11 @@ part navigation
 import ./input
 import ./night { Night }
 import ./replay { Span }
-import ./rule { Length, Rule }
+import ./rule { Rule }
 import ./series { Value }
+import ./steps { Way, moved_threshold, next_hold, next_window }
 import ./study { Study, Trial }
 import ./verdict { Outcome }
-import ./words
-
-// The windows and holds that the keys step through, after 0s.
-const lengths = words.durations("1s 2s 5s 10s 15s 30s 1m 2m 3m 4m 5m 6m 8m 10m 12m 15m 20m 30m 45m")
-  + words.durations("1h 90m 2h 3h 4h 6h 12h 1d 2d 3d 7d 14d 30d")
-
-pub type Way = forward | back
 
 // What the user last jumped to.
 pub type Focus = nothing | incident(Size) | page(Moment)
@@ -56,8 +50,8 @@ fn App.try_rule(edit self, rule: Rule) {
 
 // The threshold stays where it is if it would leave a Value's range.
 pub fn App.move_threshold(edit self, steps: Int) {
-  units = Int.of(i128(@step.units) * steps + @rule().threshold.units) else return
-  @try_rule(Rule { ..@rule(), threshold: Value.units(units) })
+  threshold = moved_threshold(@rule().threshold, @step, steps) else return
+  @try_rule(Rule { ..@rule(), threshold })
 }
 
 pub fn App.change_step(edit self, way: Way) {
@@ -66,23 +60,11 @@ pub fn App.change_step(edit self, way: Way) {
 }
 
 pub fn App.change_window(edit self, way: Way) {
-  // A window of one interval holds only one reading, so it would be the same as none.
-  window = next_length(@rule().window, way, length => length > @study.recording.interval)
-  @try_rule(Rule { ..@rule(), window })
+  @try_rule(Rule { ..@rule(), window: next_window(@rule().window, way, @study.recording.interval) })
 }
 
 pub fn App.change_hold(edit self, way: Way) {
-  // Every hold up to one interval pages at the second reading, so the longest stands for them all.
-  shortest = lengths.last_where(length => length <= @study.recording.interval) else 0s
-  hold = next_length(@rule().hold, way, length => length >= shortest)
-  @try_rule(Rule { ..@rule(), hold })
-}
-
-fn next_length(now: Length, way: Way, is_useful: fn(Duration) -> Bool) -> Length {
-  match way {
-    :forward => lengths.first_where(length => length > now and is_useful(length)) else now
-    :back => lengths.last_where(length => length < now and is_useful(length)) else 0s
-  }
+  @try_rule(Rule { ..@rule(), hold: next_hold(@rule().hold, way, @study.recording.interval) })
 }
 
 pub fn App.flip_direction(edit self) {

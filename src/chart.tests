@@ -1,5 +1,5 @@
-import ./app { Way }
 import ./helpers { app_of, minute, minutes }
+import ./steps { Way }
 
 fn chart_of(app: App, columns: Int, rows: Int = 6) -> Frame {
   var frame = Frame.new((margin + columns, rows))
