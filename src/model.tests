@@ -1,10 +1,11 @@
 // A slow model of a whole trial, which lives through it tick by tick and shares no code with the
 // program. Readings come at uneven times, and the gap limit, the night and the zone all vary.
 import zone
+import ./alerts { find_alerts, find_breaches, hold_clock }
 import ./night { Night }
 import ./replay { Replay, Span }
 import ./rule { Direction, Rule }
-import ./score { Page, PageKind, Score }
+import ./score { Page, PageKind, Score, Timeline }
 import ./series { Reading, Series, Value }
 import ./verdict { Incident, Outcome }
 
@@ -124,7 +125,8 @@ test "a score matches a monitor that lives through uneven readings" (
     gap_after: tick.length * settings.gap_after,
   }
 
-  replay = Replay.new(Series.new(readings), rule)
+  series = Series.new(readings)
+  replay = Replay.new(series, rule)
   night = Night.parse("{bedtime}-{rising}") else panic("those are hours")
   local = zone.parse_posix("LOC{-offset}") else panic("that's a zone")
   found = Score.new(replay, incidents, night, local)
@@ -170,4 +172,10 @@ test "a score matches a monitor that lives through uneven readings" (
   expect found.needless_at_night() == needless.count(page => page.is_at_night)
   expect found.firing_time == tick.length * states.count(state => state is :firing(_))
   expect found.known_time == tick.length * states.count(state => state is not :unknown)
+
+  // A search gets the same score, from a timeline that it made with some other rule.
+  other = Replay.new(series, Rule { ..rule, threshold: 0, window: 0s, hold: 0s })
+  breaches = find_breaches(series.means(rule.window), rule)
+  alerts = find_alerts(breaches, hold_clock(series, rule.gap_after), rule.hold)
+  expect Timeline.new(other, incidents, night, local).score(alerts) == found
 }

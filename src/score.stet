@@ -1,5 +1,8 @@
 // What a rule would have meant for whoever was on call.
+part quick_score
+
 import zone { Zone }
+import ./alerts { Stretch }
 import ./night { Night }
 import ./replay { Replay, Sample, Span }
 import ./verdict { Incident, Outcome, fired_during, judge, was_first_to_fire }

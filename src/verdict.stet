@@ -9,6 +9,11 @@ pub type Outcome =
   | already_firing(lead: Duration)
   | missed
 
+// Returns the outcome of an incident that was caught by a page at this time.
+pub fn Outcome.of_page(at: Moment, incident: Span) -> Outcome {
+  if at < incident.from { :already_firing(incident.from - at) } else { :caught(at - incident.from) }
+}
+
 // Returns the time of the page that caught this incident.
 pub fn Outcome.paged_at(self, incident: Span) -> Moment? {
   match self {
@@ -88,8 +93,7 @@ pub fn judge(replay: Replay, incident: Span) -> Outcome {
       replay.alerts_are_in_order(i, later)
     }
 
-    if paged_at < incident.from { return :already_firing(incident.from - paged_at) }
-    return :caught(paged_at - incident.from)
+    return Outcome.of_page(paged_at, incident)
   }
 
   :missed
