@@ -1,19 +1,24 @@
 // The state of the tuner, and what the user can do to it. It knows nothing about the screen.
-part navigation
+part finder, navigation
 
 import ./input
 import ./night { Night }
 import ./replay { Span }
 import ./rule { Rule }
+import ./search { Findings, Search }
 import ./series { Value }
 import ./steps { Way, moved_threshold, next_hold, next_window }
 import ./study { Study, Trial }
 import ./verdict { Outcome }
+import ./words
 
 // What the user last jumped to.
 pub type Focus = nothing | incident(Size) | page(Moment)
 
 pub type Dialog = closed | help | threshold | night | replace
+
+// Unless it's closed, this has the whole screen.
+pub type Finder = closed | searching(Search) | listing(Findings)
 
 // The state is copied at each key, so the large parts are shared.
 pub type App {
@@ -21,6 +26,9 @@ pub type App {
   pub readonly night: Night,
   pub readonly current: Frozen<Trial>,
   pub readonly pinned: Frozen<Trial>? = none,
+  pub readonly finder: Finder = :closed,
+  // The row of the finder's list that Enter would choose.
+  pub selected: Size = 0,
   // How far one press moves the threshold.
   pub step: Value,
   // The time that the chart shows.

@@ -89,3 +89,50 @@ test "a jump brings a needless page into the middle, and zooming keeps it there"
   app.zoom(:forward)
   expect app.view == minutes(85, 115)
 }
+
+fn App.search_to_end(edit self) {
+  @start_search()
+  while @finder is :searching(_) { @continue_search() }
+}
+
+// A hold of 1m is listed first, since it ignores the spike. The current rule is second.
+fn app_with_spike() -> App { app_of("1 9 " + "1 ".repeat(130) + "9 9 9 1", [(132, 135)]) }
+
+test "choosing another rule pins the old one, unless there's a pin already" {
+  var app = app_with_spike()
+  (has_pin, row, hold, pinned) =
+    each((false, 0, 1m, "5"), (false, 1, 0s, "-"), (true, 0, 1m, "7"), (true, 1, 0s, "7"))
+  if has_pin {
+    app.move_threshold(2)
+    app.pin()
+    app.move_threshold(-2)
+  }
+
+  app.search_to_end()
+  app.selected = row
+  app.choose_selected()
+  expect app.finder is :closed and app.rule() == Rule { ..above_five, hold }
+  expect (app.pinned.map(other => words.number(other.rule.threshold)) else "-") == pinned
+}
+
+test "each new list starts at its first row" {
+  var app = app_with_spike()
+  app.search_to_end()
+  app.selected = 1
+  app.close_finder()
+  app.search_to_end()
+  expect app.finder is :listing(_) and app.selected == 0
+}
+
+test "with no incidents, or no rule that detects one, there's a message and no list" {
+  var app = app_of("1 _ _ _ 1", [(2, 3)].first_items(each(0, 1)))
+  app.search_to_end()
+  expect app.finder is :closed and app.rule() == above_five and app.pinned is none
+  expect app.notice.starts_with(
+    if app.study.incidents.is_empty() {
+      "There are no incidents"
+    } else {
+      "No rule detects an incident, with thresholds -25 to 35."
+    }
+  )
+}

@@ -2,6 +2,7 @@
 import time
 import ./rule { Rule }
 import ./series { Value }
+import ./steps { Grid }
 import ./verdict { Outcome }
 
 pub fn number(value: Value) -> Text { value.text().without_trailing_zeros() }
@@ -53,6 +54,10 @@ pub fn rule_sentence(rule: Rule) -> Text {
   measure = if rule.window == 0s { "a reading" } else { "the {duration(rule.window)} average" }
   wait = if rule.hold == 0s { "" } else { " for {duration(rule.hold)}" }
   "page when {measure} is {rule.direction.name} {number(rule.threshold)}{wait}"
+}
+
+pub fn thresholds(grid: Grid) -> Text {
+  "thresholds {number(grid.thresholds[0])} to {number(grid.thresholds[grid.thresholds.size - 1])}"
 }
 
 pub fn outcome_words(outcome: Outcome) -> Text {
