@@ -65,10 +65,7 @@ fn total_cell(total: Total, score: Score) -> (Text, Style) {
     :needless => count_cell(score.needless(), styles.doubtful)
     :at_night => count_cell(score.needless_at_night(), styles.bad)
     :repeats => count_cell(score.repeats(), styles.doubtful)
-    :firing => {
-      share = score.firing_time.float_seconds() / score.known_time.float_seconds()
-      ("{(100.0 * share).to_fixed(1)}%", styles.plain)
-    }
+    :firing => (words.percent(score.firing_time, score.known_time), styles.plain)
   }
 }
 

@@ -101,10 +101,7 @@ fn settings(app: App) {
     Run { text: words.number(rule.threshold), style: styles.setting },
     Run { text: " ↑↓ by {words.number(app.step)}   ", style: styles.quiet },
     Run { text: "window " },
-    Run {
-      text: if rule.window == 0s { "off" } else { words.duration(rule.window) },
-      style: styles.setting,
-    },
+    Run { text: words.window(rule.window), style: styles.setting },
     Run { text: " w/W   ", style: styles.quiet },
     Run { text: "hold " },
     Run { text: words.duration(rule.hold), style: styles.setting },

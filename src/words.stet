@@ -50,6 +50,15 @@ pub fn rough_duration(length: Duration) -> Text {
   duration(length - length % unit)
 }
 
+pub fn window(length: Duration) -> Text {
+  if length == 0s { "off" } else { duration(length) }
+}
+
+pub fn percent(part: Duration, whole: Duration) -> Text {
+  share = part.float_seconds() / whole.float_seconds()
+  "{(100.0 * share).to_fixed(1)}%"
+}
+
 pub fn rule_sentence(rule: Rule) -> Text {
   measure = if rule.window == 0s { "a reading" } else { "the {duration(rule.window)} average" }
   wait = if rule.hold == 0s { "" } else { " for {duration(rule.hold)}" }
