@@ -12,6 +12,7 @@ const help = """
   w W         longer or shorter averaging window
   h H         longer or shorter hold before paging
   z           set your night hours
+  f           find the best rules, and choose one
 
   m M  i I    next or previous miss; incident
   n N         next or previous needless page

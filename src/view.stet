@@ -6,6 +6,7 @@ import ./app { App }
 import ./chart
 import ./details
 import ./dialogs
+import ./finder_view
 import ./styles
 import ./tables
 import ./words
@@ -16,6 +17,8 @@ pub fn show(edit app: App, save_to: Path) {
   claim before io.save(_, _) {
     last ui.is_pressed(key, _, _) returned true and key == :char('y')
   }
+
+  if app.finder is not :closed { return finder_view.show(edit app) }
 
   handle_keys(edit app, save_to)
   ui.with_size((_, rows) => ui.column(height: :fill, () => lay_out(app, rows)))
@@ -31,10 +34,30 @@ fn lay_out(app: App, rows: Size) {
   ui.canvas((edit frame) => chart.draw(edit frame, app))
   status(app)
   ui.canvas(height: :fixed(tables.height(app, rows)), (edit frame) => tables.draw(edit frame, app))
-  ui.label(
-    "m miss  i incident  n needless  +-←→ zoom  0 all  p pin  s save  ? help  q quit",
-    style: styles.quiet,
-  )
+  key_hints()
+}
+
+// There's room for only one space between hints, so the keys stand out by their style.
+fn key_hints() {
+  hints: List<(Text, Text)> = [
+    ("m", "miss"),
+    ("i", "incident"),
+    ("n", "needless"),
+    ("+-←→", "zoom"),
+    ("0", "all"),
+    ("f", "find"),
+    ("p", "pin"),
+    ("s", "save"),
+    ("?", "help"),
+    ("q", "quit"),
+  ]
+  var runs = List<Run>()
+  for (keys, meaning) in hints {
+    runs.push(Run { text: keys, style: styles.strong })
+    runs.push(Run { text: " {meaning} ", style: styles.quiet })
+  }
+
+  ui.styled_text(runs)
 }
 
 fn is_typed(letter: Char) -> Bool { ui.is_pressed(:char(letter)) }
@@ -47,6 +70,7 @@ fn handle_keys(edit app: App, save_to: Path) {
 
   tuning_keys(edit app)
   navigation_keys(edit app)
+  if is_typed('f') { app.start_search() }
   if is_typed('p') { app.pin() }
   if is_typed('u') { app.unpin() }
   if is_typed('x') { app.swap_with_pinned() }
