@@ -6,12 +6,13 @@ import ./series { Mean, Series }
 // A run of readings, by position. It includes `first`, but not `end`.
 pub data Stretch { first: Size, end: Size }
 
-// Returns how much time has counted toward a hold by each reading, since the first.
-pub fn hold_clock(series: Series, gap_after: Duration) -> List<Duration> {
-  var clock = List<Duration>(), counted = 0s
+// Returns how much time has counted toward a hold by each reading, since the first. It's in
+// microseconds, which are quicker to subtract than Durations.
+pub fn hold_clock(series: Series, gap_after: Duration) -> List<Int> {
+  var clock = List<Int>(), counted = 0
   for i, reading in series.readings {
     silence = if i == 0 { 0s } else { reading.at - series.readings[i - 1].at }
-    if silence <= gap_after { counted += silence }
+    if silence <= gap_after { counted += silence.micros() }
     clock.push(counted)
   }
 
@@ -32,13 +33,13 @@ pub fn find_breaches(means: [Mean], rule: Rule) -> List<Stretch> {
 }
 
 // Returns the part of each breach from its page on, if it lasted long enough to page.
-pub fn find_alerts(breaches: [Stretch], clock: [Duration], hold: Duration) -> List<Stretch> {
+pub fn find_alerts(breaches: [Stretch], clock: [Int], hold: Duration) -> List<Stretch> {
   var alerts = List<Stretch>()
   for breach in breaches {
-    began = clock[breach.first]
-    if clock[breach.end - 1] - began < hold { continue }
+    due = clock[breach.first] + hold.micros()
+    if clock[breach.end - 1] < due { continue }
 
-    waiting = clock[breach.first..breach.end].partition_point(now => now - began < hold)
+    waiting = clock[breach.first..breach.end].partition_point(now => now < due)
     alerts.push(Stretch { first: breach.first + waiting, end: breach.end })
   }
 

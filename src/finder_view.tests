@@ -215,7 +215,7 @@ test "a search shows its progress, takes no other key, and can be canceled" {
   tuner.session.send_keys("f")
   expect shows(tuner.screen(), "Tried 0 of 12,810 rules")
   tuner.session.advance(1ms)
-  expect shows(tuner.screen(), "Tried 180 of 12,810 rules")
+  expect shows(tuner.screen(), "Tried 720 of 12,810 rules")
   tuner.session.send_keys("\ruwxsq" + down)
   expect shows(tuner.screen(), "Esc cancel") and not tuner.session.has_quit()
   expect tuner.press(escape) == before

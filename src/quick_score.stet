@@ -7,15 +7,17 @@ part of score
 pub type Timeline {
   // The page that each reading would send, if its alert fired during no incident.
   pages: List<Page>,
-  // The time that has data before each reading, and then in all.
-  known_before: List<Duration>,
+  // The microseconds that have data before each reading, and then in all.
+  known_before: List<Int>,
   // Each incident, and the readings that say something about it.
   incidents: List<(Span, Stretch)>,
 }
 
 pub fn Timeline.new(replay: Replay, incidents: [Incident], night: Night, local: Zone) -> Timeline {
-  var known_before: List<Duration> = [0s]
-  for i, sample in replay.samples { known_before.push(known_before[i] + sample.span.length()) }
+  var known_before: List<Int> = [0]
+  for i, sample in replay.samples {
+    known_before.push(known_before[i] + sample.span.length().micros())
+  }
 
   Timeline {
     pages: replay.samples.map(sample => Page {
@@ -41,9 +43,9 @@ fn alerts_during(alerts: [Stretch], readings: Stretch) -> (Size, Size) {
 }
 
 pub fn Timeline.score(self, alerts: [Stretch]) -> Score {
-  var firing_time = 0s
+  var firing = 0
   for alert in alerts {
-    firing_time += @known_before[alert.end] - @known_before[alert.first]
+    firing += @known_before[alert.end] - @known_before[alert.first]
   }
 
   var pages = alerts.map(alert => @pages[alert.first]), outcomes = List<Outcome>()
@@ -59,5 +61,5 @@ pub fn Timeline.score(self, alerts: [Stretch]) -> Score {
     }
   }
 
-  Score { outcomes, pages, firing_time, known_time: @known_before[@pages.size] }
+  Score { outcomes, pages, firing_time: 1us * firing, known_time: 1us * @known_before[@pages.size] }
 }

@@ -1,4 +1,5 @@
 // Tries every rule in a grid, a few at a time, so that the screen can answer keys in between.
+import cores
 import ./alerts { find_alerts, find_breaches, hold_clock }
 import ./figures { Figures }
 import ./night { Night }
@@ -15,7 +16,7 @@ pub type Search {
   study: Frozen<Study>,
   start: Rule,
   timeline: Frozen<Timeline>,
-  clock: Frozen<List<Duration>>,
+  clock: Frozen<List<Int>>,
   // A pass through the readings takes one window and threshold, and tries every hold.
   passes: List<(Length, Value)>,
   // What each pass so far has found.
@@ -25,8 +26,8 @@ pub type Search {
   means: Frozen<List<Mean>>,
 }
 
-// A step looks at about this many readings, which takes a few milliseconds.
-const work_per_step = 500_000
+// A step looks at about this many readings, which takes well under the second that Esc may wait.
+const work_per_step = 2_000_000
 
 pub fn Search.new(study: Frozen<Study>, current: Trial, step: Value, night: Night) -> Search {
   series = study.recording.series
@@ -45,27 +46,28 @@ pub fn Search.new(study: Frozen<Study>, current: Trial, step: Value, night: Nigh
 pub fn Search.rules_tried(self) -> Size { @tried.size * @grid.holds.size }
 pub fn Search.is_finished(self) -> Bool { @tried.size == @passes.size }
 
+// Makes the next few passes that share a window, side by side.
 pub fn Search.advance(edit self) {
-  work_per_pass = @means.size + @study.incidents.size * @grid.holds.size
-  for _ in 0..work_per_step.ceil_div(work_per_pass) {
-    if not @is_finished() { @make_pass() }
-  }
-}
+  require not @is_finished()
 
-fn Search.make_pass(edit self) {
-  (window, threshold) = @passes[@tried.size]
+  (window, _) = @passes[@tried.size]
   if window != @window {
     (@window, @means) = (window, Frozen.of(@study.recording.series.means(window)))
   }
 
-  rule = Rule { ..@start, window, threshold }
+  work_per_pass = @means.size + @study.incidents.size * @grid.holds.size
+  next = @passes[@tried.size..].first_items(work_per_step.ceil_div(work_per_pass))
+  batch = next[..next.find_where(pass => pass.0 != window) else next.size]
+  found = cores.map(batch, pass => @try_holds(Rule { ..@start, window, threshold: pass.1 }))
+  for each in take found { @tried.push(Frozen.of(each)) }
+}
+
+fn Search.try_holds(self, rule: Rule) -> List<Candidate> {
   breaches = find_breaches(@means.value, rule)
-  found = @grid.holds.map(hold => Candidate {
+  @grid.holds.map(hold => Candidate {
     rule: Rule { ..rule, hold },
     figures: Figures.new(@timeline.score(find_alerts(breaches, @clock.value, hold))),
   })
-
-  @tried.push(Frozen.of(found))
 }
 
 // The rules that are worth choosing between, and where they were looked for.

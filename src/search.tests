@@ -50,7 +50,7 @@ test "the made-up month is searched in many steps, and its rows score as they sa
   }
 
   rows = search.findings().rows
-  expect steps >= 50 and (rows[0].figures.noise(), rows[0].figures.detected) == (0, 6)
+  expect steps == 28 and (rows[0].figures.noise(), rows[0].figures.detected) == (0, 6)
   for row in rows { expect row == replayed(study, row.rule) }
 }
 
