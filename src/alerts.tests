@@ -1,5 +1,4 @@
 import ./helpers { above_five, by_minute }
-import ./replay { Replay }
 import ./rule { Direction }
 
 fn alerts_of(series: Series, rule: Rule) -> List<Stretch> {

@@ -63,7 +63,7 @@ pub spec fn alerts_are_whole(samples: [Sample]) -> Bool {
 }
 
 // How long the breach at reading `i` has been seen to last, less any silence over the limit.
-spec fn lasted(series: Series, means: [Mean], rule: Rule, i: Int) -> Duration {
+pub spec fn lasted(series: Series, means: [Mean], rule: Rule, i: Int) -> Duration {
   if not (0 < i < min(means.size, series.readings.size)) { return 0s }
   if not rule.is_breached_by(means[i - 1]) { return 0s }
   silence = series.readings[i].at - series.readings[i - 1].at
@@ -71,7 +71,7 @@ spec fn lasted(series: Series, means: [Mean], rule: Rule, i: Int) -> Duration {
 }
 
 // The phase that the spec asks for at reading `i`.
-spec fn due_phase(series: Series, means: [Mean], rule: Rule, i: Int) -> Phase {
+pub spec fn due_phase(series: Series, means: [Mean], rule: Rule, i: Int) -> Phase {
   if not (0 <= i < min(means.size, series.readings.size)) { return :healthy }
   if not rule.is_breached_by(means[i]) { return :healthy }
   if due_phase(series, means, rule, i - 1) is :firing(paged_at) { return :firing(paged_at) }

@@ -1,8 +1,8 @@
 // What a rule would have meant for whoever was on call.
-part quick_score
+part quick_score, quick_score_promises
 
 import zone { Zone }
-import ./alerts { Stretch }
+import ./alerts { Stretch, are_alerts_of, are_in_order }
 import ./night { Night }
 import ./replay { Replay, Sample, Span }
 import ./verdict { Incident, Outcome, fired_during, judge, was_first_to_fire }
