@@ -24,7 +24,23 @@ table lag_of(outcome: Outcome) -> Duration? {
   :missed               => none
 }
 
+spec fn is_detected(outcome: Outcome) -> Bool {
+  outcome is not :missed and not (outcome is :already_firing(lead) and lead > 1h)
+}
+
+spec fn lag_micros(outcome: Outcome) -> Int {
+  if not is_detected(outcome) { return 0 }
+  match outcome {
+    :caught(apart) | :already_firing(apart) => apart.micros()
+    :missed => 0
+  }
+}
+
 pub fn Figures.new(score: Score) -> Figures {
+  claim result.detected == score.outcomes.count(outcome => is_detected(outcome))
+  claim result.total_lag_micros == score.outcomes.sum(outcome => lag_micros(outcome))
+  claim result.noise() == score.needless() + score.repeats() + score.needless_at_night()
+
   Figures {
     detected: score.outcomes.count(outcome => lag_of(outcome) is not none),
     already_firing: score.outcomes.count(
