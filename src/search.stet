@@ -1,19 +1,24 @@
 // Tries every rule in a grid, a few at a time, so that the screen can answer keys in between.
 import cores
-import ./alerts { find_alerts, find_breaches, hold_clock }
+import ./alerts {
+  Stretch, alerts_match_replay, are_alerts_of, are_breaches_of, find_alerts, find_breaches,
+  hold_clock, is_clock_of,
+}
 import ./figures { Figures }
 import ./night { Night }
+import ./replay { Replay }
 import ./rule { Length, Rule }
-import ./score { Timeline }
+import ./score { Timeline, quick_score_is_exact, times_rise }
 import ./series { Mean, Value }
-import ./shortlist { Candidate, shortlist }
+import ./shortlist { Candidate, beats, shortlist }
 import ./steps { Grid }
 import ./study { Study, Trial }
 
 // The state is copied at each step, so the large parts are shared.
 pub type Search {
   pub readonly grid: Grid,
-  study: Frozen<Study>,
+  pub readonly study: Frozen<Study>,
+  pub readonly night: Night,
   start: Rule,
   timeline: Frozen<Timeline>,
   clock: Frozen<List<Int>>,
@@ -25,16 +30,59 @@ pub type Search {
   window: Length = 0s,
   means: Frozen<List<Mean>>,
 }
+  // What's kept from one rule to the next is never out of date.
+  claim @study.recording.series.means(@window) returns _
+    and @means.value == @study.recording.series.means(@window)
+  claim is_clock_of(@clock.value, @study.recording.series, @start.gap_after)
+  claim Replay.new(@study.recording.series, @start) returns _
+    and @timeline.is_for(
+      Replay.new(@study.recording.series, @start).samples,
+      @study.incidents,
+      @night,
+      @study.local,
+    )
+
+  // Every combination has its turn, and its figures are true.
+  claim every found in @tried {
+    every each in found.value { is_true_of(each, @study.value, @night) }
+  }
+  claim every window in @grid.windows {
+    every threshold in @grid.thresholds { @passes.has((window, threshold)) }
+  }
+  claim @tried.size <= @passes.size
+    and every i, found in @tried { are_holds_of(found.value, @passes[i], @start, @grid.holds) }
+
+spec fn are_holds_of(
+  found: [Candidate],
+  pass: (Length, Value),
+  start: Rule,
+  holds: [Length],
+) -> Bool {
+  found.size == holds.size and every i, hold in holds {
+    found[i].rule == Rule { ..start, window: pass.0, threshold: pass.1, hold }
+  }
+}
+
+// Says whether these figures are what the rule would score on the main screen.
+spec fn is_true_of(candidate: Candidate, study: Study, night: Night) -> Bool {
+  if Trial.new(study, candidate.rule, night) returns trial {
+    candidate.figures == Figures.new(trial.score)
+  }
+}
 
 // A step looks at about this many readings, which takes well under the second that Esc may wait.
 const work_per_step = 2_000_000
 
 pub fn Search.new(study: Frozen<Study>, current: Trial, step: Value, night: Night) -> Search {
+  proved require current.is_for(study.value, night)
+  claim result.study == study and result.night == night
+
   series = study.recording.series
   grid = Grid.around(current.rule, step, study.recording.interval)
   Search {
     grid,
     study,
+    night,
     start: current.rule,
     timeline: Frozen.of(Timeline.new(current.replay, study.incidents, night, study.local)),
     clock: Frozen.of(hold_clock(series, current.rule.gap_after)),
@@ -49,6 +97,7 @@ pub fn Search.is_finished(self) -> Bool { @tried.size == @passes.size }
 // Makes the next few passes that share a window, side by side.
 pub fn Search.advance(edit self) {
   require not @is_finished()
+  claim @study == old @study and @night == old @night
 
   (window, _) = @passes[@tried.size]
   if window != @window {
@@ -58,25 +107,109 @@ pub fn Search.advance(edit self) {
   work_per_pass = @means.size + @study.incidents.size * @grid.holds.size
   next = @passes[@tried.size..].first_items(work_per_step.ceil_div(work_per_pass))
   batch = next[..next.find_where(pass => pass.0 != window) else next.size]
-  found = cores.map(batch, pass => @try_holds(Rule { ..@start, window, threshold: pass.1 }))
+  found = cores.map(batch, pass => @try_holds(pass.1))
   for each in take found { @tried.push(Frozen.of(each)) }
 }
 
-fn Search.try_holds(self, rule: Rule) -> List<Candidate> {
+fn Search.try_holds(self, threshold: Value) -> List<Candidate> {
+  claim every each in result { is_true_of(each, @study.value, @night) }
+  claim are_holds_of(result, (@window, threshold), @start, @grid.holds)
+
+  rule = Rule { ..@start, window: @window, threshold }
   breaches = find_breaches(@means.value, rule)
-  @grid.holds.map(hold => Candidate {
-    rule: Rule { ..rule, hold },
-    figures: Figures.new(@timeline.score(find_alerts(breaches, @clock.value, hold))),
-  })
+  @grid.holds.map(hold => @try_rule(Rule { ..rule, hold }, breaches))
+}
+
+fn Search.try_rule(self, rule: Rule, breaches: [Stretch]) -> Candidate {
+  proved require rule.window == @window and rule.gap_after == @start.gap_after
+  proved require are_breaches_of(breaches, @means.value, rule)
+  claim result.rule == rule and is_true_of(result, @study.value, @night)
+
+  alerts = find_alerts(breaches, @clock.value, rule.hold)
+  score = @timeline.score(alerts)
+  prove if Trial.new(@study.value, rule, @night) returns trial { score == trial.score } by {
+    replay = Trial.new(@study.value, rule, @night).replay
+    alerts_match_replay(@study.recording.series, rule, breaches, @clock.value)
+    prove are_alerts_of(alerts, replay.samples)
+    first = Replay.new(@study.recording.series, @start)
+    prove every i, sample in replay.samples { sample.span == first.samples[i].span }
+    prove times_rise(replay.samples)
+    prove @timeline.is_for(replay.samples, @study.incidents, @night, @study.local)
+    quick_score_is_exact(@timeline.value, alerts, replay, @study.incidents, @night, @study.local)
+  }
+
+  Candidate { rule, figures: Figures.new(score) }
 }
 
 // The rules that are worth choosing between, and where they were looked for.
 pub data Findings { rows: List<Candidate>, grid: Grid }
 
+spec fn holds_up_to(row: Candidate, other: Rule, study: Study, night: Night) -> Bool {
+  if Trial.new(study, other, night) returns trial {
+    not beats(Figures.new(trial.score), row.figures)
+  }
+}
+
+// Says whether none of the grid's rules, scored as on the main screen, beats this one.
+spec fn is_unbeaten(row: Candidate, grid: Grid, study: Study, night: Night) -> Bool {
+  every window in grid.windows {
+    every threshold in grid.thresholds {
+      every hold in grid.holds {
+        holds_up_to(row, Rule { ..row.rule, window, threshold, hold }, study, night)
+      }
+    }
+  }
+}
+
+pub spec fn Findings.is_for(self, study: Study, night: Night) -> Bool {
+  every row in @rows {
+    is_true_of(row, study, night) and is_unbeaten(row, @grid, study, night)
+  }
+}
+
 pub fn Search.findings(self) -> Findings {
   require @is_finished()
+  claim result.grid == @grid and result.is_for(@study.value, @night)
+  claim result.rows.is_empty() == every found in @tried {
+    every each in found.value { each.figures.detected == 0 }
+  }
 
-  Findings { rows: shortlist(@tried.flat_map(found => found.value), @start.threshold), grid: @grid }
+  tried = @tried.flat_map(found => found.value)
+  prove every each in tried {
+    is_true_of(each, @study.value, @night)
+      and each.rule.direction == @start.direction
+      and each.rule.gap_after == @start.gap_after
+  }
+
+  prove every window in @grid.windows {
+    every threshold in @grid.thresholds {
+      every h, hold in @grid.holds {
+        any each in tried { each.rule == Rule { ..@start, window, threshold, hold } }
+      }
+    }
+  } by {
+    if @passes.find((window, threshold)) is some(pass) { prove tried.has(@tried[pass].value[h]) }
+  }
+
+  rows = shortlist(tried, @start.threshold)
+  prove every row in rows {
+    every window in @grid.windows {
+      every threshold in @grid.thresholds {
+        every hold in @grid.holds {
+          holds_up_to(row, Rule { ..row.rule, window, threshold, hold }, @study.value, @night)
+        }
+      }
+    }
+  } by {
+    rule = Rule { ..@start, window, threshold, hold }
+    prove rule == Rule { ..row.rule, window, threshold, hold }
+    prove any each in tried { each.rule == rule }
+    if tried.first_where(each => each.rule == rule) is some(other) {
+      prove is_true_of(other, @study.value, @night) and not beats(other.figures, row.figures)
+    }
+  }
+
+  Findings { rows, grid: @grid }
 }
 
 // Says whether a listed rule has the lowest or the highest threshold that was tried.

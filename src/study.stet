@@ -53,11 +53,13 @@ pub fn Study.first_guess(self) -> (Rule, Value) {
 pub type Trial { pub readonly rule: Rule, pub readonly replay: Replay, pub readonly score: Score }
 
 pub spec fn Trial.is_for(self, study: Study, night: Night) -> Bool {
-  @replay == Replay.new(study.recording.series, @rule)
+  Replay.new(study.recording.series, @rule) returns _
+    and @replay == Replay.new(study.recording.series, @rule)
     and @score == Score.new(@replay, study.incidents, night, study.local)
 }
 
 pub fn Trial.new(study: Study, rule: Rule, night: Night) -> Trial {
+  claim Replay.new(study.recording.series, rule) returns _
   claim result.rule == rule and result.replay == Replay.new(study.recording.series, rule)
   claim result.score == Score.new(result.replay, study.incidents, night, study.local)
 
