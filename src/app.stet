@@ -1,6 +1,7 @@
 // The state of the tuner, and what the user can do to it. It knows nothing about the screen.
 part finder, navigation
 
+import ./figures { Figures }
 import ./input
 import ./night { Night }
 import ./replay { Span }
@@ -43,6 +44,12 @@ pub type App {
   // Neither score is ever out of date.
   claim @current.is_for(@study.value, @night)
   claim if @pinned is some(other) { other.is_for(@study.value, @night) }
+
+  // Nor is a search, or its list.
+  claim if @finder is :searching(search) {
+    identical(search.study, @study) and search.night == @night
+  }
+  claim if @finder is :listing(findings) { findings.is_for(@study.value, @night) }
 
 pub fn App.new(take study: Study, rule: Rule, step: Value, night: Night) -> App {
   current = Frozen.of(Trial.new(study, rule, night))
@@ -105,11 +112,12 @@ pub fn App.enter_threshold(edit self) {
   @close_dialog()
 }
 
-// Both rules are scored again, so that they're still compared on equal terms.
+// Both rules are scored again, so that they're still compared on equal terms. A search for other
+// hours would be out of date.
 pub fn App.enter_night(edit self) {
   night = Night.parse(@typed) else return @notice.add("Those aren't hours from 0 to 23.")
   current = Frozen.of(Trial.new(@study.value, @rule(), night))
   pinned = @pinned.map(other => Frozen.of(Trial.new(@study.value, other.rule, night)))
-  (@night, @current, @pinned) = (night, current, pinned)
+  (@night, @current, @pinned, @finder) = (night, current, pinned, :closed)
   @close_dialog()
 }

@@ -1,7 +1,13 @@
 // Searching for the best rules, and choosing one.
 part of app
 
+pub spec fn App.has_rules_of(self, other: App) -> Bool {
+  @current == other.current and @pinned == other.pinned
+}
+
 pub fn App.start_search(edit self) {
+  claim @has_rules_of(old self)
+
   if @study.incidents.is_empty() {
     return @notice.add("There are no incidents, so there's nothing for a rule to detect.")
   }
@@ -11,6 +17,8 @@ pub fn App.start_search(edit self) {
 
 // Takes one step, and after the last shows what was found.
 pub fn App.continue_search(edit self) {
+  claim @has_rules_of(old self)
+
   :searching(before) = @finder else return
   var search = before
   search.advance()
@@ -32,6 +40,14 @@ pub fn App.close_finder(edit self) { @finder = :closed }
 
 // The old rule is pinned, unless that would replace a pin.
 pub fn App.choose_selected(edit self) {
+  claim if old @finder is :listing(findings) {
+    row = findings.rows[old @selected]
+    @rule() == row.rule and Figures.new(@current.score) == row.figures
+  }
+
+  claim @pinned
+    == if old @pinned is none and @rule() != old @rule() { old @current } else { old @pinned }
+
   :listing(findings) = @finder else return
   rule = findings.rows[@selected].rule
   @close_finder()

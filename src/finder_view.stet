@@ -16,6 +16,13 @@ const legend = """
 const scroll_bar_width = 1
 
 pub fn show(edit app: App) {
+  // A pin is never lost, and nothing but Enter changes the rule.
+  claim if old app.pinned is not none { app.pinned == old app.pinned }
+  claim if App.choose_selected never called { app.has_rules_of(old app) }
+  claim before App.choose_selected(_) {
+    last ui.is_pressed(key, _, _) returned true and key == :enter
+  }
+
   match app.finder {
     :closed => {}
     :searching(search) => {

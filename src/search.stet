@@ -75,7 +75,7 @@ const work_per_step = 2_000_000
 
 pub fn Search.new(study: Frozen<Study>, current: Trial, step: Value, night: Night) -> Search {
   proved require current.is_for(study.value, night)
-  claim result.study == study and result.night == night
+  claim identical(result.study, study) and result.night == night
 
   series = study.recording.series
   grid = Grid.around(current.rule, step, study.recording.interval)
@@ -97,7 +97,7 @@ pub fn Search.is_finished(self) -> Bool { @tried.size == @passes.size }
 // Makes the next few passes that share a window, side by side.
 pub fn Search.advance(edit self) {
   require not @is_finished()
-  claim @study == old @study and @night == old @night
+  claim identical(@study, old @study) and @night == old @night
 
   (window, _) = @passes[@tried.size]
   if window != @window {

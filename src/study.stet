@@ -55,12 +55,14 @@ pub type Trial { pub readonly rule: Rule, pub readonly replay: Replay, pub reado
 pub spec fn Trial.is_for(self, study: Study, night: Night) -> Bool {
   Replay.new(study.recording.series, @rule) returns _
     and @replay == Replay.new(study.recording.series, @rule)
+    and Score.new(@replay, study.incidents, night, study.local) returns _
     and @score == Score.new(@replay, study.incidents, night, study.local)
 }
 
 pub fn Trial.new(study: Study, rule: Rule, night: Night) -> Trial {
   claim Replay.new(study.recording.series, rule) returns _
   claim result.rule == rule and result.replay == Replay.new(study.recording.series, rule)
+  claim Score.new(result.replay, study.incidents, night, study.local) returns _
   claim result.score == Score.new(result.replay, study.incidents, night, study.local)
 
   replay = Replay.new(study.recording.series, rule)

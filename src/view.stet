@@ -18,6 +18,11 @@ pub fn show(edit app: App, save_to: Path) {
     last ui.is_pressed(key, _, _) returned true and key == :char('y')
   }
 
+  // No key on a search's screens reaches the pin.
+  claim if old app.finder is not :closed and old app.pinned is not none {
+    app.pinned == old app.pinned
+  }
+
   if app.finder is not :closed { return finder_view.show(edit app) }
 
   handle_keys(edit app, save_to)
