@@ -39,7 +39,6 @@ pub proof fn alerts_match_replay(series: Series, rule: Rule, breaches: [Stretch]
       any alert in alerts { alert.has(i) }
     }
   } by {
-    prove rule.is_breached_by(means[i])
     if breaches.first_where(each => each.has(i)) is some(breach) {
       if alerts.first_where(each => is_alert_of(each, breach, clock, rule.hold)) is some(alert) {
         phase_in_breach(series, means, rule, clock, breach, alert.first, i)

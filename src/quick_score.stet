@@ -47,11 +47,6 @@ pub fn Timeline.new(replay: Replay, incidents: [Incident], night: Night, local: 
 
   var known_before: List<Int> = [0]
   for i, sample in replay.samples {
-    invariant known_before.size == i + 1 and known_before[0] == 0
-    invariant every done in 0..i {
-      known_before[done + 1] == known_before[done] + sample_micros(replay.samples[done])
-    }
-
     known_before.push(known_before[i] + sample.span.length().micros())
   }
 
@@ -141,16 +136,10 @@ pub fn Timeline.score(self, alerts: [Stretch]) -> Score {
   var pages = alerts.map(alert => @pages[alert.first]), outcomes = List<Outcome>()
   for count, (span, readings) in @incidents {
     invariant outcomes.size == count and pages.size == alerts.size
-    invariant every j, outcome in outcomes { @is_outcome(outcome, alerts, @incidents[j]) }
     invariant every i, page in pages { @is_page(page, alerts, i, count) }
 
     (first, end) = alerts_during(alerts, readings)
-    prove every i in 0..alerts.size {
-      is_first_to_meet(alerts, i, readings) == (i == first and first < end)
-    }
-
     outcomes.push(if first < end { Outcome.of_page(pages[first].at, span) } else { :missed })
-    prove @is_outcome(outcomes[count], alerts, @incidents[count])
     mark_needed(edit pages, first, end)
   }
 

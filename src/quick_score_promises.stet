@@ -27,17 +27,11 @@ pub proof fn quick_score_is_exact(
     )
   }
 
-  prove quick.outcomes == plain.outcomes
-
   same_known_time(timeline, samples, samples.size)
   same_totals(timeline, alerts, samples, alerts.size, samples.size)
-  prove samples[..samples.size] == samples and alerts[..alerts.size] == alerts
-  prove quick.known_time == plain.known_time and quick.firing_time == plain.firing_time
   prove plain.pages.map(page => page.at) == alerts.map(alert => samples[alert.first].span.from)
-  prove plain.pages.size == alerts.size
   prove every i in 0..alerts.size { quick.pages[i] == plain.pages[i] } by {
     at = samples[alerts[i].first].span.from
-    prove plain.pages.map(page => page.at)[i] == at
     prove plain.pages[i].at == at and quick.pages[i].at == at
     prove every j, incident in incidents {
       meet(alerts[i], timeline.incidents[j].1) == fired_during(replay, at, incident.span)
@@ -51,8 +45,6 @@ pub proof fn quick_score_is_exact(
     prove (quick.pages[i].kind is :needless) == (plain.pages[i].kind is :needless)
     prove (quick.pages[i].kind is :catch_of_incident) == (plain.pages[i].kind is :catch_of_incident)
   }
-
-  prove quick.pages == plain.pages
 }
 
 spec fn are_readings_of(readings: Stretch, incident: Span, samples: [Sample]) -> Bool {
@@ -97,25 +89,11 @@ proof fn same_alert(alerts: [Stretch], replay: Replay, incident: Span, readings:
   claim meet(alerts[i], readings) == fired_during(replay, at, incident)
   claim is_first_to_meet(alerts, i, readings) == was_first_to_fire(replay, at, incident)
 
-  prove every k, alert in alerts {
-    (k < i) == (replay.samples[alert.first].span.from < at)
-      and (k > i) == (replay.samples[alert.first].span.from > at)
-  }
-
   same_firing(alerts, replay, incident, readings, at)
-  prove meet(alerts[i], readings) == fired_during(replay, at, incident)
   prove every other: Moment {
     if is_first_to_meet(alerts, i, readings) and fired_during(replay, other, incident) {
       at <= other
     }
-  } by {
-    same_firing(alerts, replay, incident, readings, other)
-  }
-
-  prove every earlier in 0..i {
-    if was_first_to_fire(replay, at, incident) { not meet(alerts[earlier], readings) }
-  } by {
-    same_firing(alerts, replay, incident, readings, replay.samples[alerts[earlier].first].span.from)
   }
 }
 
@@ -141,10 +119,7 @@ proof fn same_outcome(
     }
   } by {
     same_alert(alerts, replay, incident, readings, i)
-    prove judged.paged_at(incident) == replay.samples[alert.first].span.from
   }
-
-  if judged.paged_at(incident) is some(at) { same_firing(alerts, replay, incident, readings, at) }
 }
 
 spec fn has_lengths_of(timeline: Timeline, samples: [Sample]) -> Bool {
@@ -191,10 +166,5 @@ proof fn same_totals(
   last = samples[end - 1]
   is_new = count > 0 and alerts[count - 1].first == end - 1
   prove (last.phase is :firing(_)) == (count > 0 and end <= alerts[count - 1].end)
-  prove last.is_page() == is_new
   same_totals(timeline, alerts, samples, if is_new { count - 1 } else { count }, end - 1)
-  prove samples[..end] == samples[..end - 1] + [last]
-  if is_new {
-    prove alerts[..count] == alerts[..count - 1] + [alerts[count - 1]]
-  }
 }

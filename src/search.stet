@@ -131,10 +131,10 @@ fn Search.try_rule(self, rule: Rule, breaches: [Stretch]) -> Candidate {
     replay = Trial.new(@study.value, rule, @night).replay
     alerts_match_replay(@study.recording.series, rule, breaches, @clock.value)
     prove are_alerts_of(alerts, replay.samples)
+
+    // The timeline was made for the first rule, but the spans depend only on the gap limit.
     first = Replay.new(@study.recording.series, @start)
     prove every i, sample in replay.samples { sample.span == first.samples[i].span }
-    prove times_rise(replay.samples)
-    prove @timeline.is_for(replay.samples, @study.incidents, @night, @study.local)
     quick_score_is_exact(@timeline.value, alerts, replay, @study.incidents, @night, @study.local)
   }
 
@@ -204,9 +204,6 @@ pub fn Search.findings(self) -> Findings {
     rule = Rule { ..@start, window, threshold, hold }
     prove rule == Rule { ..row.rule, window, threshold, hold }
     prove any each in tried { each.rule == rule }
-    if tried.first_where(each => each.rule == rule) is some(other) {
-      prove is_true_of(other, @study.value, @night) and not beats(other.figures, row.figures)
-    }
   }
 
   Findings { rows, grid: @grid }

@@ -72,6 +72,7 @@ pub fn shortlist(tried: [Candidate], current: Value) -> List<Candidate> {
       any row in listed { stands_for(row.figures, ranked[done].figures) }
     }
 
+    // A rule that beat `next` would have come earlier, and then `next` would gain on nothing.
     invariant every row in listed {
       every each in ranked { not beats(each.figures, row.figures) }
     }
