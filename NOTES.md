@@ -1,7 +1,7 @@
 # Notes
 
 ## Open questions
-None.
+- Should the search count time firing against a rule? As the ticket has it, a rule that pages once, within 1h before an incident, and then fires for the rest of the recording has no noise, so it can come first. Today it's listed, and only its time firing gives it away.
 
 ## What must always hold
 1. The rule never peeks: whether I'm paged at some moment depends only on the readings up to that moment, and on the rule, which includes its gap limit.

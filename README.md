@@ -24,7 +24,7 @@ Replays recorded metrics against an alert rule in your terminal, and shows which
     ☾  at night            0  6 Flash sale         already firing
     △ Repeat pages         8  7 Slow region        missed
     ━ Time firing       0.7%
-    m miss  i incident  n needless  +-←→ zoom  0 all  p pin  s save  ? help  q quit
+    m miss i incident n needless +-←→ zoom 0 all f find p pin s save ? help q quit
 
 ## Running it
     stet build
@@ -40,12 +40,38 @@ It's laid out for 80 by 24 or more. Times and night hours are local, so set `TZ`
 | `w` `W` | Lengthen or shorten the averaging window |
 | `h` `H` | Lengthen or shorten the hold, which is how long a breach must last before it pages |
 | `b` | Switch between paging above and below the threshold |
+| `f` | Find the best rules, and choose one |
 | `m` `i` `n` | Jump to the next miss, incident or needless page, and say what happened there. Capitals go back |
 | `+` `-` ← → `0` | Zoom, pan, and show everything |
 | `p` `x` `u` | Pin this rule for comparison, swap with the pinned one, and unpin |
 | `z` | Set the night hours |
 | `s` | Save the current rule as JSON, to alert-rule.json or the `--save` file |
 | `?` `q` | Help, and quit |
+
+## Finding the best rules
+`f` tries the current threshold and 30 steps on each side, with the windows and holds up to 1h, or up to 60 usual intervals if that's longer. It keeps your direction, gap limit and night hours. This is what it lists for the made-up month:
+
+                                  already           needless    at           time
+    threshold window hold detected firing    lag noise pages night repeats firing
+    now   420    off   0s      5/7      1    43m    72    37    22      13   1.0%
+    >     260    30m   0s      6/7      1 21m10s     0     0     0       0   1.7%
+          260    15m   0s      6/7      1    19m    28    21     6       1   2.0%
+          260     5m   0s      6/7      1    17m   101    82    16       3   2.1%
+          240     4m   1m      6/7      1 15m10s   904   883    21       0  12.6%
+          240    off   0s      6/7      3 12m50s  3510  3472    24      14  17.0%
+
+- *Noise* is needless pages plus repeats. A needless page at night counts twice.
+- An incident is *detected* if it's caught, by a page that came at most 1h before it began.
+- *Lag* is the mean time between a detected incident's start and its page, late or early.
+
+The quietest rule that detects something comes first. Each later row detects more than the one above, or as many with a lag that's lower by a tenth or more. Look at the time firing too, since a rule that pages once and never stops firing can have no noise.
+
+↑ ↓ move, and Enter makes that rule current. If that changes your rule and nothing is pinned, the old one is pinned for comparison. Esc closes the list or cancels the search, and changes nothing. If the list says that better rules may lie beyond, move the threshold that way or make the step coarser, and press `f` again.
+
+**These rules are fitted to this recording.** Out of thousands, some will suit a few incidents by luck, and do worse on the next ones. So before you rely on a rule, save it, and try it on a recording that the search hasn't seen:
+
+    tmp/main june.csv june-incidents.csv --save found.json     # press f, Enter, s and q
+    tmp/main july.csv july-incidents.csv --rule found.json     # see how it scores
 
 ## The files
 readings.csv has a time and a value in each row. An empty value, `NaN` or `null` is a missing reading.
@@ -77,9 +103,14 @@ These hold for any readings, rule and incidents, once they've been read. The pro
 | Every page is listed. It's a catch just when its alert was the first to fire during some incident, needless just when it fired during none, and otherwise a repeat. It's marked as at night just when its local time is in your night hours. | Finding that local time is only tested. |
 | Each count in the totals is of what its title says, the worst delay is the longest, and the time firing and the time with data are exact sums. | The percentage, the wording of the delay and where each total is drawn are only tested. |
 | The current and the pinned score are always those of their own rules, with the current night hours. | What each key does to the rule is only tested. |
+| A row's figures are exactly what its rule scores on the main screen, and choosing a row makes its rule current. Its detected count, total lag and noise come from that score as defined above. | Dividing that lag into a mean, counting those already firing, the "now" row, and drawing the table and the selection are only tested. |
+| A search that finishes has tried every combination of its thresholds, windows and holds. None of them beats a listed rule, by being better in noise, detected or lag and no worse in the other two. The list is empty just when none detects anything. | Choosing those thresholds, windows and holds, starting from your direction and gap limit, the order of the rows, breaking ties, leaving out gains of under a tenth and the warning that better rules may lie beyond are only tested. So is that a search ever finishes. |
+| Starting, running and closing a search leave the current and the pinned rule alone, and its screens change the rule only straight after you press Enter. They never replace a pin. Choosing another rule pins the old one if nothing was pinned. | That `f` starts a search and does nothing else, that Esc ends one, that Enter chooses, and that the main screen's keys don't change the rule meanwhile, are only tested. |
 | The chart and the reason for a miss are given each reading's own value, and its average cut to six places. Of the readings that they look at, the chart finds the true extremes, and the reason finds the longest breach, or else the nearest average. | Choosing a column's readings, drawing the curves and wording the reason are only tested. |
 | Saving writes the current rule and night hours. It replaces a file only straight after you press `y`, and nothing else changes a file. | That you're shown the question first, that it writes to the file you named, that the JSON reads back the same, and that it won't save over an input are only tested. |
 
 Scoring is also compared with two slow models. One has a reading each minute. The other has uneven readings and varies the gap limit, the night and the zone, and it checks repeats and every total. The chart's lanes of incidents, gaps and pages are checked column by column, after random zooming and panning.
 
 A test tunes a month of one-second readings, or 2.6 million. At that size a key takes about a third of a second, and it needs about 500 MB.
+
+Another times the search, and how soon Esc cancels it. The made-up month takes under half a second. 90 days of noisy 15-second readings take about 3 seconds on four cores, or 9 on one. By hand, the month of one-second readings took about 50 seconds on four cores, and Esc still answered in under half a second.
