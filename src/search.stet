@@ -117,7 +117,15 @@ fn Search.try_holds(self, threshold: Value) -> List<Candidate> {
 
   rule = Rule { ..@start, window: @window, threshold }
   breaches = find_breaches(@means.value, rule)
-  @grid.holds.map(hold => @try_rule(Rule { ..rule, hold }, breaches))
+  var found = List<Candidate>()
+  for i, hold in @grid.holds {
+    invariant every each in found { is_true_of(each, @study.value, @night) }
+    invariant are_holds_of(found, (@window, threshold), @start, @grid.holds[..i])
+
+    found.push(@try_rule(Rule { ..rule, hold }, breaches))
+  }
+
+  found
 }
 
 fn Search.try_rule(self, rule: Rule, breaches: [Stretch]) -> Candidate {
