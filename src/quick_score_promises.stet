@@ -42,6 +42,8 @@ pub proof fn quick_score_is_exact(
     }
 
     prove timeline.is_page(quick.pages[i], alerts, i, incidents.size)
+
+    // A page that's neither of these is a repeat.
     prove (quick.pages[i].kind is :needless) == (plain.pages[i].kind is :needless)
     prove (quick.pages[i].kind is :catch_of_incident) == (plain.pages[i].kind is :catch_of_incident)
   }

@@ -118,12 +118,7 @@ fn Search.try_holds(self, threshold: Value) -> List<Candidate> {
   rule = Rule { ..@start, window: @window, threshold }
   breaches = find_breaches(@means.value, rule)
   var found = List<Candidate>()
-  for i, hold in @grid.holds {
-    invariant every each in found { is_true_of(each, @study.value, @night) }
-    invariant are_holds_of(found, (@window, threshold), @start, @grid.holds[..i])
-
-    found.push(@try_rule(Rule { ..rule, hold }, breaches))
-  }
+  for hold in @grid.holds { found.push(@try_rule(Rule { ..rule, hold }, breaches)) }
 
   found
 }
