@@ -1,11 +1,11 @@
 # Notes
 
 ## Open questions
-- Should the search count time firing against a rule? As the ticket has it, a rule that pages once, within 1h before an incident, and then fires for the rest of the recording has no noise, so it can come first. Today it's listed, and only its time firing gives it away.
+- Should a gap pause a recovery, or start it over? The ticket doesn't mention gaps, and counting one as healthy time would break rule 5. Today it pauses the recovery, as a long silence pauses the hold.
 
 ## What must always hold
-1. The rule never peeks: whether I'm paged at some moment depends only on the readings up to that moment, and on the rule, which includes its gap limit.
-2. One unbroken breach pages me once, as soon as it has lasted long enough, and never sooner.
+1. The rule never peeks: whether I'm paged at some moment depends only on the readings up to that moment, missing ones included, and on the rule, which includes its gap limit.
+2. One unbroken breach pages me once, as soon as it has lasted long enough, and never sooner. Once it has paged, it's over only when the average has stayed healthy for the recovery time.
 3. An incident is caught only if the alert was firing during it.
 4. An alert that was already firing never passes for instant detection.
 5. A gap is never taken for healthy readings, and I can see it at every zoom.
@@ -14,11 +14,17 @@
 8. A row's figures in the list of best rules are exactly what that rule scores once I choose it.
 9. No rule that was tried beats a listed one, by being better in noise, detected or lag and no worse in the other two.
 10. Searching never loses my pinned rule, and changes my rule only when I press Enter.
+11. With a recovery of 0s, every page and score is what it would be if rules had no recovery.
+12. Lengthening the recovery can only remove pages. It never adds or moves one.
 
 ## Other rules
 - `--gap` is optional. Without it or `--rule`, the gap limit is guessed from the times of the ten earliest rows, so a page among those ten can depend on when the rest of them came. No later row can change a page.
 - No gap ends a breach, however long it is. So a page before three days of silence is already firing for an incident just after them.
 - An empty row alone doesn't pause the hold. It's a gap on the chart and in the scores, but the hold runs on if the readings on each side are within the gap limit.
+- A recovery is counted from the first healthy reading after a page, and the alert clears at the first healthy reading where it has lasted that long. Until then the alert is firing, on the chart and in every score. A reading in breach meanwhile sends no page, and starts the recovery over. Before a page, one healthy reading resets the hold.
+- A gap pauses a recovery. None of a silence over the gap limit counts toward it. Nor does the time from an empty row to the next reading, even within the limit, where the hold would run on.
+- The recovery starts at 0s, and steps through the same lengths as the hold. It's pinned, swapped and saved with the rule, as `recovery_seconds`. A saved rule without that opens with 0s, and a negative one is refused.
+- The recovery is shown at the top, after the hold. A rule that's put into words gives its recovery, and so does the list of best rules, unless it's 0s.
 - A gap earns no credit. An incident that lies wholly in one is missed, and marked "no data". Where rows are simply absent, the gap only starts at the gap limit, and until then the last reading's state stands.
 - An incident whose alert was already firing is caught, but it's flagged, counted on a line of its own, and has no delay.
 - An average that equals the threshold is healthy.
@@ -41,10 +47,11 @@
 - Delays are rounded down: to the second from 1s, to the minute from 1h, and to the hour from 1d.
 - The made-up month is in UTC, whatever the local zone.
 - Quitting doesn't save, but prints the last rule. The program won't start if it would save over its readings or incidents.
-- `f` tries every combination of these, with the current direction, gap limit and night hours: the current threshold and 30 steps on each side, less any that's out of range; and the current window and hold, with all that their keys step through from off and 0s, up to 1h or 60 usual intervals, whichever is longer.
+- `f` tries every combination of these, with the current direction, recovery, gap limit and night hours: the current threshold and 30 steps on each side, less any that's out of range; and the current window and hold, with all that their keys step through from off and 0s, up to 1h or 60 usual intervals, whichever is longer.
 - Noise is needless pages plus repeats, and a needless page at night counts twice. An incident is detected if it's caught, unless the page that caught it came over 1h before it began. Its lag is the time between its start and that page, late or early, and a rule's lag is the mean over those that it detects, shown rounded like a delay.
 - The list's "already firing" counts only detected incidents, so it can be lower than the main screen's.
 - The rules that detect something are ordered by least noise, most detected and least lag, all unrounded, and then by least time firing, shortest window, shortest hold, threshold nearest the current one and lowest threshold. The first is listed. A later one is listed just if it detects more than the last one listed, or as many with a lag that's lower by a tenth or more. Nothing is lower than zero.
+- In the search, time firing only breaks ties. So a rule that pages once, within 1h before an incident, and then never stops firing has no noise, and can come first.
 - The list says that better rules may lie beyond if a listed rule has the highest or lowest threshold that was tried. With no incidents, or no rule that detects one, there's a message and no list.
 - Enter makes the selected rule current. If that changes the rule and nothing is pinned, the old rule is pinned. Esc closes the list or cancels the search, and changes nothing. The main screen's keys do nothing meanwhile.
 - A search takes under 2 seconds on the made-up month, and under 20 on 90 days of 15-second readings. It shows its progress, and Esc cancels it within a second.
