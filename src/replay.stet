@@ -2,7 +2,7 @@
 part replay_promises
 
 import ./rule { Phase, Rule }
-import ./series { Mean, Series, Value, is_rounding_of }
+import ./series { Mean, Series, Value, is_rounding_of, watched }
 
 // A stretch of time that includes `from`, but not `until`.
 pub data Span { from: Moment, until: Moment }
@@ -70,11 +70,24 @@ pub spec fn lasted(series: Series, means: [Mean], rule: Rule, i: Int) -> Duratio
   lasted(series, means, rule, i - 1) + if silence <= rule.gap_after { silence } else { 0s }
 }
 
+// How long the average has been seen to stay healthy by reading `i`, from the first such reading.
+pub spec fn recovered(series: Series, means: [Mean], rule: Rule, i: Int) -> Duration {
+  claim result >= 0s
+
+  if not (0 < i < min(means.size, series.readings.size)) { return 0s }
+  if rule.is_breached_by(means[i - 1]) or rule.is_breached_by(means[i]) { return 0s }
+  recovered(series, means, rule, i - 1) + watched(series, rule.gap_after, i)
+}
+
 // The phase that the spec asks for at reading `i`.
 pub spec fn due_phase(series: Series, means: [Mean], rule: Rule, i: Int) -> Phase {
   if not (0 <= i < min(means.size, series.readings.size)) { return :healthy }
-  if not rule.is_breached_by(means[i]) { return :healthy }
-  if due_phase(series, means, rule, i - 1) is :firing(paged_at) { return :firing(paged_at) }
+  is_breached = rule.is_breached_by(means[i])
+  if due_phase(series, means, rule, i - 1) is :firing(paged_at) {
+    if is_breached or recovered(series, means, rule, i) < rule.recovery { return :firing(paged_at) }
+  }
+
+  if not is_breached { return :healthy }
   so_far = lasted(series, means, rule, i)
   if so_far >= rule.hold { :firing(series.readings[i].at) } else { :pending(so_far) }
 }
@@ -107,21 +120,25 @@ pub fn Replay.new(series: Series, rule: Rule) -> Replay {
   }
 
   means = series.means(rule.window)
-  var samples = List<Sample>(), phase = Phase.healthy
+  var samples = List<Sample>(), phase = Phase.healthy, healthy_for = 0s
   samples.reserve(means.size)
   for i, reading in series.readings {
     invariant samples.size == i and is_in_order(samples) and alerts_are_whole(samples)
     invariant phase == due_phase(series, means, rule, i - 1)
+    invariant if phase is :firing(_) { healthy_for == recovered(series, means, rule, i - 1) }
     invariant every done, sample in samples {
       sample.span == current_span(series, rule, done)
         and sample.phase == due_phase(series, means, rule, done)
     }
 
     silence = if i == 0 { 0s } else { reading.at - series.readings[i - 1].at }
-    phase = if rule.is_breached_by(means[i]) {
-      rule.continue_breach(phase, silence, reading.at)
+    if rule.is_breached_by(means[i]) {
+      phase = rule.continue_breach(phase, silence, reading.at)
+      healthy_for = 0s
     } else {
-      :healthy
+      is_recovering = phase is :firing(_) and not rule.is_breached_by(means[i - 1])
+      if is_recovering { healthy_for += series.watched_before(i, rule.gap_after) }
+      phase = rule.continue_recovery(phase, healthy_for)
     }
 
     span = current_span(series, rule, i)

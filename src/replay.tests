@@ -1,8 +1,8 @@
 import ./helpers { above_five, by_minute, minute, minutes }
 
 // Returns a letter for each reading: . is healthy, w is waiting, P is a page and f is still firing.
-fn phases(values: Str, rule: Rule) -> Text {
-  Replay.new(by_minute(values), rule).samples
+fn phases(values: Str, rule: Rule, stops: [Moment] = []) -> Text {
+  Replay.new(by_minute(values, stops), rule).samples
     .map(sample => match sample.phase {
       :healthy => "."
       :pending(_) => "w"
@@ -38,6 +38,33 @@ test "a gap doesn't end a breach" { expect phases("9 _ _ _ 9 1", above_five) == 
 
 test "a gap neither restarts the wait nor counts toward it" {
   expect phases("9 9 _ _ _ 9 9", Rule { ..above_five, hold: 2m }) == "wwwP"
+}
+
+test "an alert clears once it has been healthy for the recovery, from the first healthy reading" {
+  (recovery, expected) = each((0s, "P...."), (1s, "Pf..."), (1m, "Pf..."), (2m, "Pff.."))
+  expect phases("9 1 1 1 1", Rule { ..above_five, recovery }) == expected
+}
+
+test "a breach during the recovery sends no page, and the recovery starts over" {
+  expect phases("9 1 1 9 1 1 1 9", Rule { ..above_five, recovery: 2m }) == "Pfffff.P"
+}
+
+test "before a page one healthy reading resets the hold, and after it any breach will do" {
+  expect phases("9 1 9 9 1 9 1 1 9 9", Rule { ..above_five, hold: 1m, recovery: 1m })
+    == "w.wPfff.wP"
+}
+
+test "a gap neither restarts the recovery nor counts toward it" {
+  rule = Rule { ..above_five, recovery: 2m }
+  expect phases("9 1 1 _ _ _ 1 1", rule) == "Pfff."
+  expect phases("9 _ _ _ 1 1 1", rule) == "Pff."
+  expect phases("9 1 _ _ _ 1 9", rule) == "Pfff"
+}
+
+test "rows with no value don't count toward the recovery, even within the gap limit" {
+  rule = Rule { ..above_five, recovery: 3m, gap_after: 10m }
+  expect phases("9 1 _ _ _ 1 1 1", rule) == "Pf..."
+  expect phases("9 1 _ _ _ 1 1 1", rule, [minute(2), minute(3), minute(4)]) == "Pfff."
 }
 
 test "a reading goes stale" {

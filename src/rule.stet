@@ -13,6 +13,8 @@ pub data Rule {
   window: Length,
   // How long a breach must last before it pages.
   hold: Length,
+  // How long the average must stay healthy, after a page, before the alert clears.
+  recovery: Length = 0s,
   // How long a reading stays current. A longer silence is a gap. This belongs to the rule, since a
   // replay that worked it out from the whole file would be using later readings.
   gap_after: Interval,
@@ -41,4 +43,10 @@ pub fn Rule.continue_breach(self, before: Phase, silence: Duration, now: Moment)
   }
 
   if lasted >= @hold { :firing(now) } else { :pending(lasted) }
+}
+
+// Returns the phase after a healthy reading, by which the average has been healthy for `recovered`.
+// Only an alert that has paged rides out a dip.
+pub fn Rule.continue_recovery(self, before: Phase, recovered: Duration) -> Phase {
+  if before is :firing(_) and recovered < @recovery { before } else { :healthy }
 }

@@ -11,11 +11,14 @@ data Saved {
   threshold: Value,
   window_seconds: time.Seconds,
   hold_seconds: time.Seconds,
+  recovery_seconds: time.Seconds = 0s,
   gap_after_seconds: time.Seconds,
   night: Night,
 }
-  where window_seconds >= 0s and hold_seconds >= 0s and gap_after_seconds > 0s,
-    "a length of time is too short"
+  where window_seconds >= 0s
+      and hold_seconds >= 0s
+      and recovery_seconds >= 0s
+      and gap_after_seconds > 0s, "a length of time is too short"
 
 Saved is Json { is_saved = true }
 
@@ -25,6 +28,7 @@ pub fn encode(rule: Rule, night: Night) -> Text {
     threshold: rule.threshold,
     window_seconds: rule.window,
     hold_seconds: rule.hold,
+    recovery_seconds: rule.recovery,
     gap_after_seconds: rule.gap_after,
     night,
   }
@@ -39,6 +43,7 @@ pub fn decode(text: Str) -> (Rule, Night) {
     threshold: saved.threshold,
     window: saved.window_seconds,
     hold: saved.hold_seconds,
+    recovery: saved.recovery_seconds,
     gap_after: saved.gap_after_seconds,
   }
 

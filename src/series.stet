@@ -63,6 +63,27 @@ pub fn Series.first_stop_after(self, at: Moment) -> Moment? {
   @stops.get(@stops.partition_point(stop => stop <= at))
 }
 
+// Returns how much of the wait for reading `i` counts toward a recovery. A gap is never healthy
+// time, so that's none of a silence over the limit, and nothing from an empty row on.
+pub fn Series.watched_before(self, i: Size, gap_after: Duration) -> Duration {
+  require 0 < i < @readings.size
+  claim result == watched(self, gap_after, i)
+
+  (from, until) = (@readings[i - 1].at, @readings[i].at)
+  if until - from > gap_after { return 0s }
+  min(until, @first_stop_after(from) else until) - from
+}
+
+pub spec fn watched(series: Series, gap_after: Duration, i: Int) -> Duration {
+  claim result >= 0s
+
+  if not (0 < i < series.readings.size) { return 0s }
+  last = series.readings[i - 1].at
+  silence = series.readings[i].at - last
+  if silence > gap_after { return 0s }
+  if series.first_stop_after(last) is some(stop) { min(silence, stop - last) } else { silence }
+}
+
 // An average that hasn't been divided yet. The total is in a Value's smallest units.
 pub data Mean { total: i128, count: Size } where count >= 1
 

@@ -38,6 +38,7 @@ with open("alert-rule.json") as file:
         "threshold": 500,
         "window_seconds": 2,
         "hold_seconds": 60,
+        "recovery_seconds": 0,
         "gap_after_seconds": 1.5,
         "night": "02:00-04:00",
     }
