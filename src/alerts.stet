@@ -1,10 +1,10 @@
 // A quick way to find when a rule fires, for a search. Rules that differ only in their hold have
-// the same breaches, so the readings are gone through once for all of them.
+// the same breaches and recoveries, so the readings are gone through once for all of them.
 part alerts_promises
 
-import ./replay { Replay, Sample, due_phase, lasted }
+import ./replay { Replay, Sample, due_phase, lasted, recovered }
 import ./rule { Rule }
-import ./series { Mean, Series }
+import ./series { Mean, Series, watched }
 
 // A run of readings, by position. It includes `first`, but not `end`.
 pub data Stretch { first: Size, end: Size }
@@ -26,6 +26,12 @@ pub spec fn is_clock_of(clock: [Int], series: Series, gap_after: Duration) -> Bo
   }
 }
 
+pub spec fn is_recovery_clock_of(clock: [Int], series: Series, gap_after: Duration) -> Bool {
+  clock.size == series.readings.size and clock.is_sorted() and every i in 1..clock.size {
+    clock[i] == clock[i - 1] + watched(series, gap_after, i).micros()
+  }
+}
+
 spec fn is_whole_breach(breach: Stretch, means: [Mean], rule: Rule) -> Bool {
   breach.first < breach.end <= means.size
     and (every i in breach.first..breach.end { rule.is_breached_by(means[i]) })
@@ -42,14 +48,43 @@ pub spec fn are_breaches_of(breaches: [Stretch], means: [Mean], rule: Rule) -> B
     }
 }
 
-// Says whether `alert` is the rest of this breach, from the first reading where it has held.
-spec fn is_alert_of(alert: Stretch, breach: Stretch, clock: [Int], hold: Duration) -> Bool {
-  breach.has(alert.first)
-    and alert.end == breach.end
-    and breach.end <= clock.size
-    and every i in breach.first..breach.end {
-      (i >= alert.first) == (clock[i] - clock[breach.first] >= hold.micros())
-    }
+// Says whether this run has lasted `length` by the reading `at`, and not before.
+spec fn is_first_to_last(at: Int, run: Stretch, clock: [Int], length: Duration) -> Bool {
+  run.has(at) and run.end <= clock.size and every i in run.first..run.end {
+    (i >= at) == (clock[i] - clock[run.first] >= length.micros())
+  }
+}
+
+spec fn is_too_short(run: Stretch, clock: [Int], length: Duration) -> Bool {
+  run.end <= clock.size
+    and every i in run.first..run.end { clock[i] - clock[run.first] < length.micros() }
+}
+
+// Says whether each is where the dip after its breach has lasted for the recovery. If that dip is
+// too short, it's the same as the next.
+pub spec fn are_clearings_of(
+  clearings: [Size],
+  breaches: [Stretch],
+  clock: [Int],
+  recovery: Duration,
+) -> Bool {
+  clearings.size == breaches.size
+    and every i in 0..breaches.size { is_clearing(clearings, i, breaches, clock, recovery) }
+}
+
+spec fn is_clearing(
+  clearings: [Size],
+  i: Int,
+  breaches: [Stretch],
+  clock: [Int],
+  recovery: Duration,
+) -> Bool {
+  if not (0 <= i < min(breaches.size, clearings.size) and clock.size <= 1 << 56) { return false }
+  dip = Stretch { first: breaches[i].end, end: breaches.get(i + 1)?.first else clock.size }
+  dip.first <= clearings[i] <= clock.size
+    and (is_first_to_last(clearings[i], dip, clock, recovery)
+      or (is_too_short(dip, clock, recovery)
+        and clearings[i] == (clearings.get(i + 1) else clock.size)))
 }
 
 // Returns how much time has counted toward a hold by each reading, since the first. It's in
@@ -63,6 +98,19 @@ pub fn hold_clock(series: Series, gap_after: Duration) -> List<Int> {
 
     silence = if i == 0 { 0s } else { reading.at - series.readings[i - 1].at }
     if silence <= gap_after { counted += silence.micros() }
+    clock.push(counted)
+  }
+
+  clock
+}
+
+// The same, for the time that counts toward a recovery.
+pub fn recovery_clock(series: Series, gap_after: Duration) -> List<Int> {
+  claim is_recovery_clock_of(result, series, gap_after)
+
+  var clock = List<Int>(), counted = 0
+  for i in 0..series.readings.size {
+    if i > 0 { counted += series.watched_before(i, gap_after).micros() }
     clock.push(counted)
   }
 
@@ -93,32 +141,69 @@ pub fn find_breaches(means: [Mean], rule: Rule) -> List<Stretch> {
   breaches
 }
 
-// Returns the part of each breach from its page on, if it lasted long enough to page.
-pub fn find_alerts(breaches: [Stretch], clock: [Int], hold: Duration) -> List<Stretch> {
+// Returns the first of these readings that comes `length` or more after the first, by this clock.
+fn first_to_last(run: Stretch, clock: [Int], length: Duration) -> Size? {
+  proved require run.first <= run.end <= clock.size and clock.is_sorted()
+  claim match result {
+    some(at) => is_first_to_last(at, run, clock, length)
+    none => is_too_short(run, clock, length)
+  }
+
+  if run.first == run.end { return none }
+  due = clock[run.first] + length.micros()
+  if clock[run.end - 1] < due { return none }
+  run.first + clock[run.first..run.end].partition_point(now => now < due)
+}
+
+// Returns, for each breach, the reading at which an alert that's firing in it would clear, or the
+// number of readings if it never would.
+pub fn find_clearings(breaches: [Stretch], clock: [Int], recovery: Duration) -> List<Size> {
   proved require are_in_order(breaches, clock.size) and clock.is_sorted()
+  claim are_clearings_of(result, breaches, clock, recovery)
+
+  var clearings = List<Size>.filled(breaches.size, 0)
+  var clearing = clock.size, next_breach = clock.size
+  for i, breach in reverse breaches {
+    dip = Stretch { first: breach.end, end: next_breach }
+    clearing = first_to_last(dip, clock, recovery) else clearing
+    clearings[i] = clearing
+    next_breach = breach.first
+  }
+
+  clearings
+}
+
+// Returns each alert, from its page until it clears. A breach pages if it lasts for the hold, and
+// the alert before it has cleared.
+pub fn find_alerts(
+  breaches: [Stretch],
+  clearings: [Size],
+  clock: [Int],
+  hold: Duration,
+) -> List<Stretch> {
+  proved require are_in_order(breaches, clock.size) and clock.is_sorted()
+  proved require clearings.size == breaches.size
+    and every i, breach in breaches { breach.end <= clearings[i] <= clock.size }
   claim are_in_order(result, clock.size)
   claim every alert in result {
-    any breach in breaches { is_alert_of(alert, breach, clock, hold) }
-  }
-
-  claim every breach in breaches {
-    clock[breach.end - 1] - clock[breach.first] < hold.micros()
-      or any alert in result { is_alert_of(alert, breach, clock, hold) }
-  }
-
-  var alerts = List<Stretch>()
-  for i, breach in breaches {
-    invariant are_in_order(alerts, if i == 0 { 0 } else { breaches[i - 1].end })
-    invariant every done in 0..i {
-      clock[breaches[done].end - 1] - clock[breaches[done].first] < hold.micros()
-        or any alert in alerts { is_alert_of(alert, breaches[done], clock, hold) }
+    any i, breach in breaches {
+      is_first_to_last(alert.first, breach, clock, hold) and alert.end == clearings[i]
     }
+  }
 
-    due = clock[breach.first] + hold.micros()
-    if clock[breach.end - 1] < due { continue }
+  claim every i, breach in breaches {
+    is_too_short(breach, clock, hold) or any alert in result {
+      alert.has(breach.first)
+        or (is_first_to_last(alert.first, breach, clock, hold) and alert.end == clearings[i])
+    }
+  }
 
-    waiting = clock[breach.first..breach.end].partition_point(now => now < due)
-    alerts.push(Stretch { first: breach.first + waiting, end: breach.end })
+  var alerts = List<Stretch>(), cleared = 0
+  for i, breach in breaches {
+    if breach.first < cleared { continue }
+    page = first_to_last(breach, clock, hold) else continue
+    cleared = clearings[i]
+    alerts.push(Stretch { first: page, end: cleared })
   }
 
   alerts

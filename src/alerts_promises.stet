@@ -16,20 +16,29 @@ pub spec fn are_alerts_of(alerts: [Stretch], samples: [Sample]) -> Bool {
     }
 }
 
-pub proof fn alerts_match_replay(series: Series, rule: Rule, breaches: [Stretch], clock: [Int]) {
+pub proof fn alerts_match_replay(
+  series: Series,
+  rule: Rule,
+  breaches: [Stretch],
+  clearings: [Size],
+  clock: [Int],
+) {
   require are_breaches_of(breaches, series.means(rule.window), rule)
   require is_clock_of(clock, series, rule.gap_after)
-  claim are_alerts_of(find_alerts(breaches, clock, rule.hold), Replay.new(series, rule).samples)
+  claim are_alerts_of(
+    find_alerts(breaches, clearings, clock, rule.hold),
+    Replay.new(series, rule).samples,
+  )
 
   means = series.means(rule.window)
-  alerts = find_alerts(breaches, clock, rule.hold)
+  alerts = find_alerts(breaches, clearings, clock, rule.hold)
   samples = Replay.new(series, rule).samples
   prove every alert in alerts {
     every i in alert.first..alert.end {
       samples[i].phase == :firing(samples[alert.first].span.from)
     }
   } by {
-    if breaches.first_where(each => is_alert_of(alert, each, clock, rule.hold)) is some(breach) {
+    if breaches.first_where(each => each.has(alert.first)) is some(breach) {
       phase_in_breach(series, means, rule, clock, breach, alert.first, i)
     }
   }
@@ -40,7 +49,7 @@ pub proof fn alerts_match_replay(series: Series, rule: Rule, breaches: [Stretch]
     }
   } by {
     if breaches.first_where(each => each.has(i)) is some(breach) {
-      if alerts.first_where(each => is_alert_of(each, breach, clock, rule.hold)) is some(alert) {
+      if alerts.first_where(each => breach.has(each.first)) is some(alert) {
         phase_in_breach(series, means, rule, clock, breach, alert.first, i)
       } else {
         phase_in_breach(series, means, rule, clock, breach, breach.end, i)

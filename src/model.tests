@@ -1,7 +1,7 @@
 // A slow model of a whole trial, which lives through it tick by tick and shares no code with the
 // program. Readings come at uneven times, and the gap limit, the night and the zone all vary.
 import zone
-import ./alerts { find_alerts, find_breaches, hold_clock }
+import ./alerts { find_alerts, find_breaches, find_clearings, hold_clock, recovery_clock }
 import ./night { Night }
 import ./replay { Replay, Span }
 import ./rule { Direction, Rule }
@@ -29,6 +29,7 @@ data Settings {
   threshold: Level,
   window: Ticks,
   hold: Ticks,
+  recovery: Ticks,
   gap_after: Wait,
 }
 
@@ -36,10 +37,14 @@ data Settings {
 type State = unknown | quiet | firing(Int)
 
 // Returns the state in each tick. It's handed a reading only when that reading's tick comes.
-fn monitor(arrivals: [Level?], settings: Settings) -> List<State> {
+// The ticks in `empty` have a row with no value.
+fn monitor(arrivals: [Level?], empty: [Int], settings: Settings) -> List<State> {
   var states = List<State>(), seen = List<(Int, Int)>(), held: Int? = none, paged: Int? = none
+  var healthy: Int? = none, has_stopped = false
   for now, arrival in arrivals {
+    if empty.has(now) { has_stopped = true }
     if arrival is some(value) {
+      has_stopped = false
       silence = now - (seen.last()?.0 else now)
       seen.push((now, value))
       recent = seen.filter(((at, _)) => at == now or now - at < settings.window)
@@ -51,14 +56,22 @@ fn monitor(arrivals: [Level?], settings: Settings) -> List<State> {
           ticks + silence
         }) else 0
 
-        held = so_far
+        (held, healthy) = (so_far, none)
         if paged is none and so_far >= settings.hold { paged = now }
       } else {
-        (held, paged) = (none, none)
+        with_data = states.last_items(silence).count(state => state is not :unknown)
+        so_far = healthy.map(ticks => if silence > settings.gap_after {
+          ticks
+        } else {
+          ticks + with_data
+        }) else 0
+
+        (held, healthy) = (none, so_far)
+        if so_far >= settings.recovery { paged = none }
       }
     }
 
-    is_known = seen.any(((at, _)) => now - at < settings.gap_after)
+    is_known = not has_stopped and seen.any(((at, _)) => now - at < settings.gap_after)
     states.push(
       if not is_known { :unknown } else if paged is some(at) { :firing(at) } else { :quiet }
     )
@@ -94,6 +107,7 @@ fn is_at_night(since_midnight: Duration, offset: Offset, bedtime: Hour, rising: 
 
 test "a score matches a monitor that lives through uneven readings" (
   rows: List<(Wait, Level)>,
+  empty_rows: List<Start>,
   starts: List<(Start, Ticks)>,
   settings: Settings,
   tick: Tick,
@@ -110,7 +124,8 @@ test "a score matches a monitor that lives through uneven readings" (
 
   // The last reading needs time to go stale.
   arrivals.grow_by(settings.gap_after, none)
-  states = monitor(arrivals, settings)
+  empty = empty_rows.map(at => Int(at))
+  states = monitor(arrivals, empty, settings)
   spans = starts.map(((from, extra)) => (Int(from), from + 2 * extra + 1))
   incidents = spans.map(((from, until)) => Incident {
     span: Span { from: moment(tick, from), until: moment(tick, until) },
@@ -122,10 +137,11 @@ test "a score matches a monitor that lives through uneven readings" (
     threshold: Value(settings.threshold),
     window: tick.length * settings.window,
     hold: tick.length * settings.hold,
+    recovery: tick.length * settings.recovery,
     gap_after: tick.length * settings.gap_after,
   }
 
-  series = Series.new(readings)
+  series = Series.new(readings, empty.map(at => moment(tick, at)))
   replay = Replay.new(series, rule)
   night = Night.parse("{bedtime}-{rising}") else panic("those are hours")
   local = zone.parse_posix("LOC{-offset}") else panic("that's a zone")
@@ -176,6 +192,7 @@ test "a score matches a monitor that lives through uneven readings" (
   // A search gets the same score, from a timeline that it made with some other rule.
   other = Replay.new(series, Rule { ..rule, threshold: 0, window: 0s, hold: 0s })
   breaches = find_breaches(series.means(rule.window), rule)
-  alerts = find_alerts(breaches, hold_clock(series, rule.gap_after), rule.hold)
+  clearings = find_clearings(breaches, recovery_clock(series, rule.gap_after), rule.recovery)
+  alerts = find_alerts(breaches, clearings, hold_clock(series, rule.gap_after), rule.hold)
   expect Timeline.new(other, incidents, night, local).score(alerts) == found
 }

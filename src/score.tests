@@ -57,8 +57,9 @@ fn model_alerts(
   threshold: Int,
   window: Int,
   hold: Int,
+  recovery: Int,
 ) -> List<Int?> {
-  var alerts = List<Int?>(), paged: Int? = none, lasted: Int? = none
+  var alerts = List<Int?>(), paged: Int? = none, lasted: Int? = none, healthy: Int? = none
   for now, value in values {
     if value is none {
       alerts.push(none)
@@ -74,10 +75,17 @@ fn model_alerts(
         0
       }
 
-      lasted = so_far
+      (lasted, healthy) = (so_far, none)
       if paged is none and so_far >= hold { paged = now }
     } else {
-      (paged, lasted) = (none, none)
+      so_far = if healthy is some(n) {
+        if values[now - 1] is none { n } else { n + 1 }
+      } else {
+        0
+      }
+
+      (lasted, healthy) = (none, so_far)
+      if so_far >= recovery { paged = none }
     }
 
     alerts.push(paged)
@@ -93,6 +101,7 @@ test "a score matches a minute-by-minute model" (
   threshold: Small,
   window: Small,
   hold: Small,
+  recovery: Small,
 ) {
   spans = starts.map(((from, extra)) => (Int(from), from + extra + 1))
   text = values.map(value => if value is some(n) { "{n}" } else { "_" }).join(" ")
@@ -101,12 +110,13 @@ test "a score matches a minute-by-minute model" (
     threshold: series.Value(threshold),
     window: 1m * window,
     hold: 1m * (hold / 3),
+    recovery: 1m * (recovery / 3),
     gap_after: 1m,
   }
 
   found = score(text, spans, rule)
 
-  alerts = model_alerts(values, direction is :above, threshold, window, hold / 3)
+  alerts = model_alerts(values, direction is :above, threshold, window, hold / 3, recovery / 3)
   var needed = List<Int>()
   for i, (from, until) in spans {
     seen = alerts[min(from, alerts.size)..min(until, alerts.size)].filter_map(each => each)

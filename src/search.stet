@@ -2,7 +2,7 @@
 import cores
 import ./alerts {
   Stretch, alerts_match_replay, are_alerts_of, are_breaches_of, find_alerts, find_breaches,
-  hold_clock, is_clock_of,
+  find_clearings, hold_clock, is_clock_of, recovery_clock,
 }
 import ./figures { Figures }
 import ./night { Night }
@@ -22,6 +22,7 @@ pub type Search {
   start: Rule,
   timeline: Frozen<Timeline>,
   clock: Frozen<List<Int>>,
+  recovery_clock: Frozen<List<Int>>,
   // A pass through the readings takes one window and threshold, and tries every hold.
   passes: List<(Length, Value)>,
   // What each pass so far has found.
@@ -86,6 +87,7 @@ pub fn Search.new(study: Frozen<Study>, current: Trial, step: Value, night: Nigh
     start: current.rule,
     timeline: Frozen.of(Timeline.new(current.replay, study.incidents, night, study.local)),
     clock: Frozen.of(hold_clock(series, current.rule.gap_after)),
+    recovery_clock: Frozen.of(recovery_clock(series, current.rule.gap_after)),
     passes: grid.windows.flat_map(window => grid.thresholds.map(threshold => (window, threshold))),
     means: Frozen.of(series.means(0s)),
   }
@@ -117,22 +119,25 @@ fn Search.try_holds(self, threshold: Value) -> List<Candidate> {
 
   rule = Rule { ..@start, window: @window, threshold }
   breaches = find_breaches(@means.value, rule)
+  clearings = find_clearings(breaches, @recovery_clock.value, rule.recovery)
   var found = List<Candidate>()
-  for hold in @grid.holds { found.push(@try_rule(Rule { ..rule, hold }, breaches)) }
+  for hold in @grid.holds {
+    found.push(@try_rule(Rule { ..rule, hold }, breaches, clearings))
+  }
 
   found
 }
 
-fn Search.try_rule(self, rule: Rule, breaches: [Stretch]) -> Candidate {
+fn Search.try_rule(self, rule: Rule, breaches: [Stretch], clearings: [Size]) -> Candidate {
   proved require rule.window == @window and rule.gap_after == @start.gap_after
   proved require are_breaches_of(breaches, @means.value, rule)
   claim result.rule == rule and is_true_of(result, @study.value, @night)
 
-  alerts = find_alerts(breaches, @clock.value, rule.hold)
+  alerts = find_alerts(breaches, clearings, @clock.value, rule.hold)
   score = @timeline.score(alerts)
   prove if Trial.new(@study.value, rule, @night) returns trial { score == trial.score } by {
     replay = Trial.new(@study.value, rule, @night).replay
-    alerts_match_replay(@study.recording.series, rule, breaches, @clock.value)
+    alerts_match_replay(@study.recording.series, rule, breaches, clearings, @clock.value)
     prove are_alerts_of(alerts, replay.samples)
 
     // The timeline was made for the first rule, but the spans depend only on the gap limit.

@@ -23,6 +23,7 @@ test "every combination is tried once, and scores as it would on the main screen
     ..above_five,
     direction: each(Direction.all),
     window: 7m,
+    recovery: each(0s, 2m),
     gap_after: each(90s, 3m),
   }
 
