@@ -82,6 +82,12 @@ pub fn App.change_hold(edit self, way: Way) {
   @try_rule(Rule { ..@rule(), hold: next_hold(@rule().hold, way, @study.recording.interval) })
 }
 
+// It steps through the same lengths as the hold.
+pub fn App.change_recovery(edit self, way: Way) {
+  recovery = next_hold(@rule().recovery, way, @study.recording.interval)
+  @try_rule(Rule { ..@rule(), recovery })
+}
+
 pub fn App.flip_direction(edit self) {
   @try_rule(Rule {
     ..@rule(),

@@ -20,6 +20,12 @@ test "incidents, gaps and pages line up with the readings" {
   expect lane(frame, 4) == " ☾  ▲━ △━"
 }
 
+test "an alert that's recovering is drawn as firing" {
+  var app = app_of("1 9 1 1 9 9 1 9 _ _ _ 1", [(3, 8)])
+  app.change_recovery(:forward)
+  expect lane(chart_of(app, 12), 4) == " ☾━ ▲━━━━  ━"
+}
+
 test "no curve is drawn across a gap" {
   expect lane(chart_of(app_of("1 1 _ _ _ 1", []), 6), 2) == "⣀⣀⡀░░⣀"
 }

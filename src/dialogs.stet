@@ -11,6 +11,7 @@ const help = """
   t  b        type a threshold; switch above and below
   w W         longer or shorter averaging window
   h H         longer or shorter hold before paging
+  r R         longer or shorter recovery before clearing
   z           set your night hours
   f           find the best rules, and choose one
 

@@ -1,12 +1,9 @@
 // The search, from its keys to its screens.
 import system { FakeDisk }
-import zone { Zone }
 import ./demo
-import ./input
+import ./helpers { afternoon_of }
 import ./night { usual_night }
-import ./rule { Rule }
 import ./rule_file
-import ./study { Study }
 import ./view
 
 with Fs, Disk = FakeDisk.new()
@@ -45,25 +42,8 @@ fn rows_of(screen: Str) -> List<Text> {
   screen.lines().filter(line => line.contains("%")).map(line => squeezed(line))
 }
 
-// Minutes count from 12:00 on 2026-06-01.
-fn time_at(minute: Int) -> Moment { Moment.from_seconds(1_780_315_200) + 1m * minute }
-
-// It starts at a threshold of 30, with a step of 1.
 fn tuner_of(minutes: Int, incidents: [(Int, Int)], value_at: fn(Int) -> Int?) -> Tuner {
-  var readings = ""
-  for minute in 0..minutes {
-    if value_at(minute) is some(value) { readings.add("{time_at(minute)},{value}\n") }
-  }
-
-  spans = incidents.map(((from, until)) => "{time_at(from)},{time_at(until)},Outage\n").join("")
-  local = Zone.new_utc()
-  study = Study {
-    recording: input.parse_readings(readings, local),
-    incidents: input.parse_incidents(spans, local),
-    local,
-  }
-
-  Tuner { app: App.new(study, Rule { ..study.first_guess().0, threshold: 30 }, 1, usual_night) }
+  Tuner { app: afternoon_of(minutes, incidents, value_at) }
 }
 
 fn tuner_with_highs(is_high: fn(Int) -> Bool) -> Tuner {

@@ -47,3 +47,24 @@ pub fn study_of(values: Str, incidents: [(Int, Int)]) -> Study {
 pub fn app_of(values: Str, incidents: [(Int, Int)]) -> App {
   App.new(study_of(values, incidents), above_five, 1, usual_night)
 }
+
+// Minutes count from 12:00 on 2026-06-01.
+fn time_at(number: Int) -> Moment { Moment.from_seconds(1_780_315_200) + 1m * number }
+
+// It starts at a threshold of 30, with a step of 1.
+pub fn afternoon_of(minutes: Int, incidents: [(Int, Int)], value_at: fn(Int) -> Int?) -> App {
+  var readings = ""
+  for number in 0..minutes {
+    if value_at(number) is some(value) { readings.add("{time_at(number)},{value}\n") }
+  }
+
+  spans = incidents.map(((from, until)) => "{time_at(from)},{time_at(until)},Outage\n").join("")
+  local = Zone.new_utc()
+  study = Study {
+    recording: input.parse_readings(readings, local),
+    incidents: input.parse_incidents(spans, local),
+    local,
+  }
+
+  App.new(study, Rule { ..study.first_guess().0, threshold: 30 }, 1, usual_night)
+}

@@ -215,3 +215,31 @@ test "a full disk is reported in full, whatever the length of the name" {
   expect main() == 0 and last_screen().contains("Not saved")
   expect last_screen().contains("the disk is full")
 }
+
+test "a saved recovery opens again, a missing one is 0s, and a negative one is refused" {
+  run_as_written()
+  noon = 1_780_315_200
+  lines: List<Text> = List.filled_by(120, minute => {
+    is_high = [90, 91, 92, 94, 95, 96, 98, 99].has(minute)
+    rows(noon + 60 * minute, 1, 60, if is_high { 50 } else { 10 })
+  })
+
+  Fs.files["load.csv"] = copy lines.join("").bytes
+  Fs.files["incidents.csv"] = copy "{noon + 5400},{noon + 6000}".bytes
+  Stdin.after(1s, "t30\rprsq")
+  expect main() == 0 and Stdout.out.ends_with("page when a reading is above 30, recovery 1m\n")
+
+  (saved, field) = (Fs.files["alert-rule.json"].utf8_lossy(), `"recovery_seconds": 60,`)
+  expect saved.contains(field)
+
+  Stdout.out.clear()
+  Env.arguments.extend(["--rule", "alert-rule.json"])
+  Fs.files["alert-rule.json"] = copy saved.replace(field, `"recovery_seconds": -1,`).bytes
+  expect main() == 1 and has_logged("a length of time is too short")
+
+  (kept, recovery, repeats) = each((field, "1m", 0), ("", "0s", 2))
+  Fs.files["alert-rule.json"] = copy saved.replace(field, kept).bytes
+  Stdin.after(1s, "q")
+  expect main() == 0 and last_screen().contains("recovery {recovery} r/R")
+  expect last_screen().words().list().join(" ").contains("Repeat pages {repeats}")
+}

@@ -26,14 +26,14 @@ pub fn show(edit app: App, save_to: Path) {
   if app.finder is not :closed { return finder_view.show(edit app) }
 
   handle_keys(edit app, save_to)
-  ui.with_size((_, rows) => ui.column(height: :fill, () => lay_out(app, rows)))
+  ui.with_size((columns, rows) => ui.column(height: :fill, () => lay_out(app, columns, rows)))
   dialogs.show(edit app, save_to)
 }
 
-fn lay_out(app: App, rows: Size) {
-  settings(app)
+fn lay_out(app: App, columns: Size, rows: Size) {
+  settings(app, columns)
   if app.pinned is some(other) {
-    ui.label("pinned: {words.rule_sentence(other.rule)}  (x swap, u unpin)", style: styles.pinned)
+    ui.text("pinned: {words.rule_sentence(other.rule)}  (x swap, u unpin)", style: styles.pinned)
   }
 
   ui.canvas((edit frame) => chart.draw(edit frame, app))
@@ -98,6 +98,8 @@ fn tuning_keys(edit app: App) {
   if is_typed('W') { app.change_window(:back) }
   if is_typed('h') { app.change_hold(:forward) }
   if is_typed('H') { app.change_hold(:back) }
+  if is_typed('r') { app.change_recovery(:forward) }
+  if is_typed('R') { app.change_recovery(:back) }
 }
 
 fn navigation_keys(edit app: App) {
@@ -118,23 +120,36 @@ fn status(app: App) {
   if app.notice.is_empty() or app.dialog is not :closed {
     ui.label(details.describe_focus(app), style: styles.strong)
   } else {
-    ui.label(app.notice, style: styles.setting)
+    ui.text(app.notice, style: styles.setting)
   }
 }
 
-// The rule, with the keys that change each part.
-fn settings(app: App) {
+// The rule, with the keys that change each part. The parts close up to fit on one line, and if they
+// still don't, the last goes on another.
+fn settings(app: App, columns: Size) {
   rule = app.rule()
-  runs: List<Run> = [
-    Run { text: "{tui.truncate(app.study.recording.name, 14)} {rule.direction.name} " },
-    Run { text: words.number(rule.threshold), style: styles.setting },
-    Run { text: " ↑↓ by {words.number(app.step)}   ", style: styles.quiet },
-    Run { text: "window " },
-    Run { text: words.window(rule.window), style: styles.setting },
-    Run { text: " w/W   ", style: styles.quiet },
-    Run { text: "hold " },
-    Run { text: words.duration(rule.hold), style: styles.setting },
-    Run { text: " h/H", style: styles.quiet },
+  name = tui.truncate(app.study.recording.name, 14)
+  parts: List<(Text, Text, Text)> = [
+    (
+      "{name} {rule.direction.name}",
+      words.number(rule.threshold),
+      "↑↓ by {words.number(app.step)}",
+    ),
+    ("window", words.window(rule.window), "w/W"),
+    ("hold", words.duration(rule.hold), "h/H"),
+    ("recovery", words.duration(rule.recovery), "r/R"),
   ]
+  width = parts.sum(((title, value, keys)) => tui.display_width("{title} {value} {keys}"))
+  room = (columns - width) / (parts.size - 1)
+
+  var runs = List<Run>()
+  for i, (title, value, keys) in parts {
+    gap = if room < 1 and i == parts.size - 1 { "\n" } else { " ".repeat(room.clamp(1, 3)) }
+    if i > 0 { runs.push(Run { text: gap }) }
+    runs.push(Run { text: "{title} " })
+    runs.push(Run { text: value, style: styles.setting })
+    runs.push(Run { text: " {keys}", style: styles.quiet })
+  }
+
   ui.styled_text(runs)
 }

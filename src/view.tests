@@ -1,6 +1,6 @@
 // A Session runs the view with no terminal.
 import system { FakeDisk }
-import ./helpers { app_of, study_of }
+import ./helpers { afternoon_of, app_of, study_of }
 import ./night { usual_night }
 import ./rule
 import ./rule_file
@@ -215,7 +215,108 @@ test "whatever is pressed, each score belongs to its rule and the chart stays in
 // A rule file can be edited by hand to hold any lengths of time.
 test "any rule can be shown and explored" (start: rule.Rule) {
   var app = App.new(study_of("1 9 _ _ 9 1 9", [(1, 3), (9, 10)]), start, 1, usual_night)
-  for keys in ["", "n", "m", "i+", "pwh", "WH-"] {
+  for keys in ["", "n", "m", "i+", "pwhr", "WHR-"] {
     expect shows(screen_after(edit app, keys), "Time firing")
   }
+}
+
+// The readings from 12:00 to 13:59 are 10, but 50 at these minutes past 13:00. The incident runs
+// from 13:30 to 13:40.
+fn app_with_highs(highs: [Int]) -> App {
+  afternoon_of(120, [(90, 100)], minute => if highs.has(minute - 60) { 50 } else { 10 })
+}
+
+fn flapping_app() -> App { app_with_highs([30, 31, 32, 34, 35, 36, 38, 39]) }
+
+// Gives the times at which each alert paged and cleared.
+fn alert_times(app: App) -> Text {
+  var times = List<Text>(), was_firing = false
+  for sample in app.current.replay.samples {
+    is_firing = sample.phase is :firing(_)
+    if is_firing != was_firing {
+      times.push(app.study.local.format("%H:%M", sample.span.from))
+    }
+
+    was_firing = is_firing
+  }
+
+  times.chunks(2).map(pair => pair.join("-")).join(" ")
+}
+
+test "r rides out a flapping incident's dips, and R brings the repeats back" {
+  var app = flapping_app()
+  flapping = "13:30-13:33 13:34-13:37 13:38-13:40"
+  (keys, recovery, alerts, pages, repeats, firing) = each(
+    ("", "0s", flapping, "3 pages", 2, "6.7%"),
+    ("r", "1m", "13:30-13:41", "1 page", 0, "9.2%"),
+    ("rr", "2m", "13:30-13:42", "1 page", 0, "10.0%"),
+    ("rrRR", "0s", flapping, "3 pages", 2, "6.7%"),
+    ("rrRRR", "0s", flapping, "3 pages", 2, "6.7%"),
+  )
+  screen = screen_after(edit app, keys)
+  expect screen.lines()[0].ends_with("hold 0s h/H   recovery {recovery} r/R")
+  expect alert_times(app) == alerts and shows(screen, "{pages} in all")
+  expect shows(screen, "Repeat pages {repeats}") and shows(screen, "Time firing {firing}")
+  expect shows(screen, "Outage 0s late")
+}
+
+test "a dip that lasts for the recovery clears the alert" {
+  var app = app_with_highs([30, 31, 32, 35, 36, 37, 38, 39])
+  (keys, alerts, repeats, firing) =
+    each(("r", "13:30-13:34 13:35-13:41", 1, "8.3%"), ("rr", "13:30-13:42", 0, "10.0%"))
+  screen = screen_after(edit app, keys)
+  expect alert_times(app) == alerts
+  expect shows(screen, "Repeat pages {repeats}") and shows(screen, "Time firing {firing}")
+}
+
+test "the recovery doesn't help a breach to last for the hold" {
+  var app = flapping_app()
+  (keys, settings, pages, outcome, firing) = each(
+    ("hhhrrrrr", "hold 3m h/H recovery 5m", "0 pages", "missed", "0.0%"),
+    ("hhr", "hold 2m h/H recovery 1m", "1 page", "2m late", "7.5%"),
+  )
+  screen = screen_after(edit app, keys)
+  expect shows(screen, settings) and shows(screen, "{pages} in all")
+  expect shows(screen, "Outage {outcome}") and shows(screen, "Time firing {firing}")
+}
+
+test "an alert that's still recovering when an incident begins is already firing" {
+  var app = app_with_highs([25])
+  (minutes, alerts, outcome, needless, firing) =
+    each((4, "13:25-13:30", "missed", 1, "4.2%"), (5, "13:25-13:31", "already firing", 0, "5.0%"))
+  screen = screen_after(edit app, "r".repeat(minutes))
+  expect alert_times(app) == alerts and shows(screen, "Outage {outcome}")
+  expect shows(screen, "Needless pages {needless}") and shows(screen, "Time firing {firing}")
+}
+
+test "it's the average that has to recover, in either direction" {
+  (keys, usual, during) = each(("wwrr", 10, 50), ("bwwrr", 50, 10))
+  var app =
+    afternoon_of(120, [(90, 100)], minute => if 90 <= minute < 100 { during } else { usual })
+  screen = screen_after(edit app, keys)
+  expect shows(screen, "window 3m w/W hold 0s h/H recovery 2m")
+  expect alert_times(app) == "13:31-13:43" and shows(screen, "Time firing 10.0%")
+}
+
+test "the recovery is pinned and swapped with its rule, and put into words unless it's 0s" {
+  var app = flapping_app()
+  (keys, phrase) = each(
+    ("pr", "Repeat pages 0 2"),
+    ("pr", "pinned: page when a reading is above 30 (x swap"),
+    ("prx", "recovery 0s r/R pinned: page when a reading is above 30, recovery 1m (x swap"),
+    ("prx", "Repeat pages 2 0"),
+    ("?", "r R longer or shorter recovery"),
+  )
+  expect shows(screen_after(edit app, keys), phrase)
+}
+
+test "a long rule doesn't push its recovery off the screen" {
+  var app = flapping_app()
+  _ = screen_after(edit app, "w".repeat(14) + "h".repeat(16) + "r".repeat(16) + "t1260000000\r")
+  (keys, rows) = each(("", 1), ("]]]]]]]]]", 2))
+  expect screen_after(edit app, keys).lines()[rows - 1].ends_with("recovery 2h r/R")
+
+  screen = screen_after(edit app, "ps")
+  sentence = "page when the 1h30m average is above 1260000000 for 2h, recovery 2h"
+  expect shows(screen, "pinned: {sentence}") and shows(screen, "Saved to rule.json: {sentence}")
 }

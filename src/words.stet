@@ -62,7 +62,8 @@ pub fn percent(part: Duration, whole: Duration) -> Text {
 pub fn rule_sentence(rule: Rule) -> Text {
   measure = if rule.window == 0s { "a reading" } else { "the {duration(rule.window)} average" }
   wait = if rule.hold == 0s { "" } else { " for {duration(rule.hold)}" }
-  "page when {measure} is {rule.direction.name} {number(rule.threshold)}{wait}"
+  recovery = if rule.recovery == 0s { "" } else { ", recovery {duration(rule.recovery)}" }
+  "page when {measure} is {rule.direction.name} {number(rule.threshold)}{wait}{recovery}"
 }
 
 pub fn thresholds(grid: Grid) -> Text {
