@@ -58,6 +58,10 @@ fn show_list(app: App, findings: Findings) -> Size {
   ui.text(
     "Tried {findings.grid.size().with_commas()} rules, with {words.thresholds(findings.grid)}."
   )
+  if app.rule().recovery > 0s {
+    ui.text("The recovery is {words.duration(app.rule().recovery)} in all of them.")
+  }
+
   if findings.reaches_edge() {
     ui.text(
       "A listed rule is at the end of those thresholds, so better ones may lie beyond.",

@@ -131,6 +131,23 @@ test "repeats are noise, and a window can end them" {
     == ["now 30 off 0s 1/1 0 0s 2 0 0 2 6.7%", "> 29 2m 0s 1/1 0 0s 0 0 0 0 9.2%"]
 }
 
+test "every rule that's tried has the current recovery, and the list says so" {
+  var tuner = tuner_with_highs(minute => [90, 91, 92, 94, 95, 96, 98, 99].has(minute))
+  list = tuner.press("rf")
+  expect shows(list, "The recovery is 1m")
+  expect rows_of(list)
+    == ["now 30 off 0s 1/1 0 0s 0 0 0 0 9.2%", "> 30 off 0s 1/1 0 0s 0 0 0 0 9.2%"]
+  expect shows(tuner.press("\r"), "recovery 1m r/R") and tuner.app.pinned is none
+}
+
+test "choosing another rule keeps the recovery, and r does nothing in the list" {
+  var tuner = usual_tuner()
+  _ = tuner.press("rrf")
+  screen = tuner.press("r\r")
+  expect shows(screen, "hold 1m h/H recovery 2m")
+  expect shows(screen, "pinned: page when a reading is above 30, recovery 2m")
+}
+
 test "an early page has a lag too" {
   var tuner = tuner_with_highs(minute => 87 <= minute < 100)
   expect rows_of(tuner.press("f"))

@@ -29,6 +29,7 @@ with Tuner("load.csv", "incidents.csv", "--night", "2-4") as tuner:
     tuner.type_and_see(ESCAPE, "Caught 30/30")
     tuner.type_and_see(b"p" + b"h" * 7, "Worst delay 1m 0s", "Needless pages 0 30")
     tuner.type_and_see(b"w", "window 2s")
+    tuner.type_and_see(b"r" * 7, "recovery 1m", "Caught 30/30")
     tuner.type_and_see(b"sq", "Last rule")
     assert tuner.program.wait(60) == 0
 
@@ -38,7 +39,7 @@ with open("alert-rule.json") as file:
         "threshold": 500,
         "window_seconds": 2,
         "hold_seconds": 60,
-        "recovery_seconds": 0,
+        "recovery_seconds": 60,
         "gap_after_seconds": 1.5,
         "night": "02:00-04:00",
     }

@@ -10,6 +10,7 @@ with Tuner() as tuner:
     tuner.type_and_see(b"", "Caught")
     assert tuner.type_and_see(b"f", "Enter use it") < 2
     tuner.type_and_see(b"\r", "Caught 6/7 5/7")
+    assert tuner.type_and_see(b"rrrrrf", "Enter use it", "The recovery is 5m") < 2
 
 START = 1_790_812_800  # midnight on 2026-10-01, in UTC, so the clocks go back along the way
 INTERVAL, READINGS = 15, 90 * 5760
@@ -31,3 +32,10 @@ with Tuner("load.csv", "incidents.csv") as tuner:
     tuner.type_and_see(b"f", "of 16,592 rules")
     assert tuner.type_and_see(ESCAPE, "Caught") < 1
     assert tuner.type_and_see(b"f", "Enter use it") < 20
+
+    # The same limits hold with a recovery.
+    tuner.type_and_see(ESCAPE, "Caught")
+    tuner.type_and_see(b"rr", "recovery 30s")
+    tuner.type_and_see(b"f", "of 16,592 rules")
+    assert tuner.type_and_see(ESCAPE, "Caught") < 1
+    assert tuner.type_and_see(b"f", "Enter use it", "The recovery is 30s") < 20
