@@ -150,6 +150,8 @@ fn first_to_last(run: Stretch, clock: [Int], length: Duration) -> Size? {
   }
 
   if run.first == run.end { return none }
+  if length <= 0s { return run.first }
+
   due = clock[run.first] + length.micros()
   if clock[run.end - 1] < due { return none }
   run.first + clock[run.first..run.end].partition_point(now => now < due)
