@@ -110,6 +110,8 @@ pub fn recovery_clock(series: Series, gap_after: Duration) -> List<Int> {
 
   var clock = List<Int>(), counted = 0
   for i in 0..series.readings.size {
+    invariant clock.size == i and clock.is_sorted() and (i == 0 or counted == clock[i - 1])
+
     if i > 0 { counted += series.watched_before(i, gap_after).micros() }
     clock.push(counted)
   }
@@ -166,6 +168,13 @@ pub fn find_clearings(breaches: [Stretch], clock: [Int], recovery: Duration) -> 
   var clearings = List<Size>.filled(breaches.size, 0)
   var clearing = clock.size, next_breach = clock.size
   for i, breach in reverse breaches {
+    invariant clearings.size == breaches.size
+    invariant clearing == (clearings.get(i) else clock.size)
+    invariant next_breach == (breaches.get(i)?.first else clock.size)
+    invariant every done in i..breaches.size {
+      is_clearing(clearings, done, breaches, clock, recovery)
+    }
+
     dip = Stretch { first: breach.end, end: next_breach }
     clearing = first_to_last(dip, clock, recovery) else clearing
     clearings[i] = clearing
@@ -202,6 +211,23 @@ pub fn find_alerts(
 
   var alerts = List<Stretch>(), cleared = 0
   for i, breach in breaches {
+    invariant are_in_order(alerts, cleared) and cleared <= clock.size
+    invariant cleared == (alerts.last()?.end else 0)
+    invariant every alert in alerts { i > 0 and alert.first < breaches[i - 1].end }
+    invariant every alert in alerts {
+      any done in 0..i {
+        is_first_to_last(alert.first, breaches[done], clock, hold) and alert.end == clearings[done]
+      }
+    }
+
+    invariant every done in 0..i {
+      is_too_short(breaches[done], clock, hold) or any alert in alerts {
+        alert.has(breaches[done].first)
+          or (is_first_to_last(alert.first, breaches[done], clock, hold)
+            and alert.end == clearings[done])
+      }
+    }
+
     if breach.first < cleared { continue }
     page = first_to_last(breach, clock, hold) else continue
     cleared = clearings[i]

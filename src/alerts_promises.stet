@@ -16,15 +16,53 @@ pub spec fn are_alerts_of(alerts: [Stretch], samples: [Sample]) -> Bool {
     }
 }
 
+// Says whether an alert would page at this reading, if none was firing.
+spec fn has_held(series: Series, means: [Mean], rule: Rule, i: Int) -> Bool {
+  0 <= i < means.size
+    and rule.is_breached_by(means[i])
+    and lasted(series, means, rule, i) >= rule.hold
+}
+
+// Says whether an alert would clear at this reading, if one was firing.
+spec fn has_recovered(series: Series, means: [Mean], rule: Rule, i: Int) -> Bool {
+  0 <= i < means.size
+    and not rule.is_breached_by(means[i])
+    and recovered(series, means, rule, i) >= rule.recovery
+}
+
+spec fn runs_until_recovered(run: Stretch, series: Series, means: [Mean], rule: Rule) -> Bool {
+  run.first < run.end <= means.size
+    and (every i in run.first..run.end { not has_recovered(series, means, rule, i) })
+    and (run.end == means.size or has_recovered(series, means, rule, run.end))
+}
+
+// Says whether each runs from a breach that has held until it has recovered, and no such breach is
+// left out.
+spec fn are_due(alerts: [Stretch], series: Series, means: [Mean], rule: Rule) -> Bool {
+  are_in_order(alerts, means.size)
+    and (every alert in alerts {
+      has_held(series, means, rule, alert.first)
+        and runs_until_recovered(alert, series, means, rule)
+    })
+    and every i in 0..means.size {
+      if has_held(series, means, rule, i) {
+        any alert in alerts { alert.has(i) }
+      }
+    }
+}
+
 pub proof fn alerts_match_replay(
   series: Series,
   rule: Rule,
   breaches: [Stretch],
   clearings: [Size],
   clock: [Int],
+  dip_clock: [Int],
 ) {
   require are_breaches_of(breaches, series.means(rule.window), rule)
   require is_clock_of(clock, series, rule.gap_after)
+  require is_recovery_clock_of(dip_clock, series, rule.gap_after)
+  require are_clearings_of(clearings, breaches, dip_clock, rule.recovery)
   claim are_alerts_of(
     find_alerts(breaches, clearings, clock, rule.hold),
     Replay.new(series, rule).samples,
@@ -32,57 +70,139 @@ pub proof fn alerts_match_replay(
 
   means = series.means(rule.window)
   alerts = find_alerts(breaches, clearings, clock, rule.hold)
-  samples = Replay.new(series, rule).samples
-  prove every alert in alerts {
-    every i in alert.first..alert.end {
-      samples[i].phase == :firing(samples[alert.first].span.from)
-    }
+  prove every n, breach in breaches {
+    runs_until_recovered(Stretch { first: breach.first, end: clearings[n] }, series, means, rule)
   } by {
-    if breaches.first_where(each => each.has(alert.first)) is some(breach) {
-      phase_in_breach(series, means, rule, clock, breach, alert.first, i)
-    }
+    clears_when_recovered(series, means, rule, breaches, clearings, dip_clock, n)
   }
 
-  prove every i, sample in samples {
-    if sample.phase is :firing(_) {
-      any alert in alerts { alert.has(i) }
+  alerts_are_due(series, means, rule, breaches, clearings, clock)
+  prove every i in 0..means.size { is_phase_of(alerts, series, means, rule, i) } by {
+    phase_follows_alerts(alerts, series, means, rule, i)
+  }
+}
+
+proof fn alerts_are_due(
+  series: Series,
+  means: [Mean],
+  rule: Rule,
+  breaches: [Stretch],
+  clearings: [Size],
+  clock: [Int],
+) {
+  require means.size == series.readings.size, is_clock_of(clock, series, rule.gap_after)
+  require are_breaches_of(breaches, means, rule), clearings.size == breaches.size
+  require every n, breach in breaches {
+    breach.end <= clearings[n]
+      and runs_until_recovered(
+        Stretch { first: breach.first, end: clearings[n] },
+        series,
+        means,
+        rule,
+      )
+  }
+
+  claim are_due(find_alerts(breaches, clearings, clock, rule.hold), series, means, rule)
+
+  alerts = find_alerts(breaches, clearings, clock, rule.hold)
+  prove every breach in breaches {
+    every i in breach.first..breach.end {
+      has_held(series, means, rule, i) == (clock[i] - clock[breach.first] >= rule.hold.micros())
     }
   } by {
-    if breaches.first_where(each => each.has(i)) is some(breach) {
-      if alerts.first_where(each => breach.has(each.first)) is some(alert) {
-        phase_in_breach(series, means, rule, clock, breach, alert.first, i)
-      } else {
-        phase_in_breach(series, means, rule, clock, breach, breach.end, i)
-      }
+    lasted_by_clock(series, means, rule, clock, breach, i)
+  }
+
+  prove every alert in alerts {
+    has_held(series, means, rule, alert.first) and runs_until_recovered(alert, series, means, rule)
+  }
+}
+
+spec fn is_phase_of(alerts: [Stretch], series: Series, means: [Mean], rule: Rule, i: Int) -> Bool {
+  phase = due_phase(series, means, rule, i)
+  (phase is :firing(_)) == (any alert in alerts { alert.has(i) }) and every alert in alerts {
+    if alert.has(i) {
+      alert.first < series.readings.size and phase == :firing(series.readings[alert.first].at)
     }
   }
 }
 
-// A breach is waiting until the reading `page`, where it has held, and firing from then on.
-proof fn phase_in_breach(
+proof fn phase_follows_alerts(
+  alerts: [Stretch],
+  series: Series,
+  means: [Mean],
+  rule: Rule,
+  i: Int,
+) {
+  require means.size == series.readings.size, are_due(alerts, series, means, rule), i < means.size
+  claim is_phase_of(alerts, series, means, rule, i)
+
+  if i >= 0 { phase_follows_alerts(alerts, series, means, rule, i - 1) }
+}
+
+proof fn clears_when_recovered(
+  series: Series,
+  means: [Mean],
+  rule: Rule,
+  breaches: [Stretch],
+  clearings: [Size],
+  clock: [Int],
+  n: Size,
+) {
+  require means.size == series.readings.size, is_recovery_clock_of(clock, series, rule.gap_after)
+  require are_breaches_of(breaches, means, rule), n < breaches.size
+  require are_clearings_of(clearings, breaches, clock, rule.recovery)
+  decreases breaches.size - n
+  claim runs_until_recovered(
+    Stretch { first: breaches[n].first, end: clearings[n] },
+    series,
+    means,
+    rule,
+  )
+
+  (first, end) = (breaches[n].end, breaches.get(n + 1)?.first else means.size)
+  prove is_clearing(clearings, n, breaches, clock, rule.recovery)
+  prove every i in first..end { not rule.is_breached_by(means[i]) }
+  prove every i in first..end {
+    has_recovered(series, means, rule, i) == (clock[i] - clock[first] >= rule.recovery.micros())
+  } by {
+    recovered_by_clock(series, means, rule, clock, first, i)
+  }
+
+  if n + 1 < breaches.size {
+    clears_when_recovered(series, means, rule, breaches, clearings, clock, n + 1)
+  }
+}
+
+proof fn lasted_by_clock(
   series: Series,
   means: [Mean],
   rule: Rule,
   clock: [Int],
   breach: Stretch,
-  page: Size,
   i: Size,
 ) {
   require means.size == series.readings.size, is_clock_of(clock, series, rule.gap_after)
-  require is_whole_breach(breach, means, rule), breach.has(i), page >= breach.first
-  require every each in breach.first..breach.end {
-    (each >= page) == (clock[each] - clock[breach.first] >= rule.hold.micros())
-  }
-
+  require is_whole_breach(breach, means, rule), breach.has(i)
   claim lasted(series, means, rule, i).micros() == clock[i] - clock[breach.first]
   claim lasted(series, means, rule, i) <= series.readings[i].at - series.readings[breach.first].at
-  claim if i >= page {
-    due_phase(series, means, rule, i) == :firing(series.readings[page].at)
-  } else {
-    due_phase(series, means, rule, i) is :pending(_)
-  }
 
-  if i > breach.first {
-    phase_in_breach(series, means, rule, clock, breach, page, i - 1)
-  }
+  if i > breach.first { lasted_by_clock(series, means, rule, clock, breach, i - 1) }
+}
+
+proof fn recovered_by_clock(
+  series: Series,
+  means: [Mean],
+  rule: Rule,
+  clock: [Int],
+  first: Size,
+  i: Size,
+) {
+  require means.size == series.readings.size, is_recovery_clock_of(clock, series, rule.gap_after)
+  require 0 < first <= i < means.size, rule.is_breached_by(means[first - 1])
+  require every each in first..=i { not rule.is_breached_by(means[each]) }
+  claim recovered(series, means, rule, i).micros() == clock[i] - clock[first]
+  claim recovered(series, means, rule, i) <= series.readings[i].at - series.readings[first].at
+
+  if i > first { recovered_by_clock(series, means, rule, clock, first, i - 1) }
 }

@@ -1,5 +1,5 @@
 // How often a file's rows come, and so how long a silence has to be to count as a gap.
-import ./replay { Replay, never_peeks }
+import ./replay { Replay, never_peeks, stops_agree }
 import ./rule { Rule }
 import ./series { Series }
 
@@ -38,6 +38,7 @@ pub proof fn guess_never_peeks(
   require b_rule == Rule { ..a_rule, gap_after: b_rule.gap_after }
   require i < a.readings.size, i < b.readings.size
   require every seen in 0..=i { a.readings[seen] == b.readings[seen] }
+  require a_rule.recovery == 0s or stops_agree(a, b, a.readings[i].at)
   claim a_rule.gap_after == b_rule.gap_after
   claim a.means(a_rule.window)[i] == b.means(b_rule.window)[i]
     and Replay.new(a, a_rule).samples[i].phase == Replay.new(b, b_rule).samples[i].phase

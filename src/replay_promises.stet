@@ -2,14 +2,21 @@
 part of replay
 
 // Two series that agree up to some reading have the same average and phase there, whatever comes
-// after it.
+// after it. Their empty rows up to then matter only to a recovery.
 pub proof fn never_peeks(a: Series, b: Series, rule: Rule, i: Size) {
   require i < a.readings.size, i < b.readings.size
   require every seen in 0..=i { a.readings[seen] == b.readings[seen] }
+  require rule.recovery == 0s or stops_agree(a, b, a.readings[i].at)
   claim a.means(rule.window)[i] == b.means(rule.window)[i]
     and Replay.new(a, rule).samples[i].phase == Replay.new(b, rule).samples[i].phase
 
   same_phase(a, b, a.means(rule.window), b.means(rule.window), rule, i)
+}
+
+pub spec fn stops_agree(a: Series, b: Series, until: Moment) -> Bool {
+  every at: Moment {
+    if at < until { a.stops.has(at) == b.stops.has(at) }
+  }
 }
 
 proof fn same_phase(a: Series, b: Series, a_means: [Mean], b_means: [Mean], rule: Rule, i: Int) {
@@ -18,6 +25,8 @@ proof fn same_phase(a: Series, b: Series, a_means: [Mean], b_means: [Mean], rule
     a.readings[seen] == b.readings[seen] and a_means[seen] == b_means[seen]
   }
 
+  require i < 0 or rule.recovery == 0s or stops_agree(a, b, a.readings[i].at)
+  claim rule.recovery == 0s or recovered(a, a_means, rule, i) == recovered(b, b_means, rule, i)
   claim lasted(a, a_means, rule, i) == lasted(b, b_means, rule, i)
   claim due_phase(a, a_means, rule, i) == due_phase(b, b_means, rule, i)
 

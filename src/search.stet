@@ -1,8 +1,9 @@
 // Tries every rule in a grid, a few at a time, so that the screen can answer keys in between.
 import cores
 import ./alerts {
-  Stretch, alerts_match_replay, are_alerts_of, are_breaches_of, find_alerts, find_breaches,
-  find_clearings, hold_clock, is_clock_of, recovery_clock,
+  Stretch, alerts_match_replay, are_alerts_of, are_breaches_of, are_clearings_of,
+  is_recovery_clock_of, find_alerts, find_breaches, find_clearings, hold_clock, is_clock_of,
+  recovery_clock,
 }
 import ./figures { Figures }
 import ./night { Night }
@@ -35,6 +36,7 @@ pub type Search {
   claim @study.recording.series.means(@window) returns _
     and @means.value == @study.recording.series.means(@window)
   claim is_clock_of(@clock.value, @study.recording.series, @start.gap_after)
+  claim is_recovery_clock_of(@recovery_clock.value, @study.recording.series, @start.gap_after)
   claim Replay.new(@study.recording.series, @start) returns _
     and @timeline.is_for(
       Replay.new(@study.recording.series, @start).samples,
@@ -131,13 +133,16 @@ fn Search.try_holds(self, threshold: Value) -> List<Candidate> {
 fn Search.try_rule(self, rule: Rule, breaches: [Stretch], clearings: [Size]) -> Candidate {
   proved require rule.window == @window and rule.gap_after == @start.gap_after
   proved require are_breaches_of(breaches, @means.value, rule)
+  proved require are_clearings_of(clearings, breaches, @recovery_clock.value, rule.recovery)
   claim result.rule == rule and is_true_of(result, @study.value, @night)
 
   alerts = find_alerts(breaches, clearings, @clock.value, rule.hold)
   score = @timeline.score(alerts)
   prove if Trial.new(@study.value, rule, @night) returns trial { score == trial.score } by {
     replay = Trial.new(@study.value, rule, @night).replay
-    alerts_match_replay(@study.recording.series, rule, breaches, clearings, @clock.value)
+    alerts_match_replay(
+      @study.recording.series, rule, breaches, clearings, @clock.value, @recovery_clock.value,
+    )
     prove are_alerts_of(alerts, replay.samples)
 
     // The timeline was made for the first rule, but the spans depend only on the gap limit.
@@ -186,6 +191,7 @@ pub fn Search.findings(self) -> Findings {
   prove every each in tried {
     is_true_of(each, @study.value, @night)
       and each.rule.direction == @start.direction
+      and each.rule.recovery == @start.recovery
       and each.rule.gap_after == @start.gap_after
   }
 
