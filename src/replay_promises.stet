@@ -53,6 +53,80 @@ proof fn keeps_firing(series: Series, means: [Mean], rule: Rule, first: Size, la
   if first < last { keeps_firing(series, means, rule, first, last - 1) }
 }
 
+// The phase that was asked for before rules had a recovery, when any healthy reading cleared.
+spec fn phase_without_recovery(series: Series, means: [Mean], rule: Rule, i: Int) -> Phase {
+  if not (0 <= i < min(means.size, series.readings.size)) { return :healthy }
+  if not rule.is_breached_by(means[i]) { return :healthy }
+  if phase_without_recovery(series, means, rule, i - 1) is :firing(at) { return :firing(at) }
+  so_far = lasted(series, means, rule, i)
+  if so_far >= rule.hold { :firing(series.readings[i].at) } else { :pending(so_far) }
+}
+
+// A score sees the recovery only through the phases, so with 0s that's as it was too.
+pub proof fn no_recovery_changes_nothing(series: Series, rule: Rule, i: Size) {
+  require rule.recovery == 0s, i < series.readings.size
+  claim Replay.new(series, rule).samples[i].phase
+    == phase_without_recovery(series, series.means(rule.window), rule, i)
+
+  if i > 0 { no_recovery_changes_nothing(series, rule, i - 1) }
+}
+
+// Any page that's sent with the longer recovery is sent with the shorter, at the same reading.
+pub proof fn recovery_only_removes_pages(series: Series, rule: Rule, longer: Rule, i: Size) {
+  require longer == Rule { ..rule, recovery: longer.recovery }, longer.recovery >= rule.recovery
+  require i < series.readings.size
+  claim if Replay.new(series, longer).samples[i].is_page() {
+    Replay.new(series, rule).samples[i].is_page()
+  }
+
+  keeps_firing_longer(series, series.means(rule.window), rule, longer, i)
+  keeps_firing_longer(series, series.means(rule.window), rule, longer, i - 1)
+}
+
+proof fn keeps_firing_longer(series: Series, means: [Mean], rule: Rule, longer: Rule, i: Int) {
+  require longer == Rule { ..rule, recovery: longer.recovery }, longer.recovery >= rule.recovery
+  require i < series.readings.size, i < means.size
+  claim lasted(series, means, rule, i) == lasted(series, means, longer, i)
+  claim recovered(series, means, rule, i) == recovered(series, means, longer, i)
+  claim if due_phase(series, means, rule, i) is :firing(_) {
+    due_phase(series, means, longer, i) is :firing(_)
+  }
+
+  claim if due_phase(series, means, longer, i) is :firing(at) {
+    i >= 0 and at <= series.readings[i].at
+  }
+
+  if i >= 0 { keeps_firing_longer(series, means, rule, longer, i - 1) }
+}
+
+spec fn micros_with_data(samples: [Sample]) -> Int {
+  samples.sum(sample => sample.span.until.micros() - sample.span.from.micros())
+}
+
+// An alert never clears early, or on the strength of a gap. Since any reading in breach, there has
+// been a whole recovery of time that has data, not counting that reading's own.
+pub proof fn never_clears_early(series: Series, rule: Rule, breach: Size, i: Size) {
+  require breach < i < series.readings.size
+  require rule.is_breached_by(series.means(rule.window)[breach])
+
+  spec samples = Replay.new(series, rule).samples
+  claim if samples[i - 1].phase is :firing(_) and samples[i].phase is not :firing(_) {
+    not rule.is_breached_by(series.means(rule.window)[i])
+      and micros_with_data(samples[breach + 1..i]) >= rule.recovery.micros()
+  }
+
+  recovery_has_data(series, rule, breach, i)
+}
+
+proof fn recovery_has_data(series: Series, rule: Rule, breach: Size, i: Size) {
+  require breach < i < series.readings.size
+  require rule.is_breached_by(series.means(rule.window)[breach])
+  claim recovered(series, series.means(rule.window), rule, i).micros()
+    <= micros_with_data(Replay.new(series, rule).samples[breach + 1..i])
+
+  if i > breach + 1 { recovery_has_data(series, rule, breach, i - 1) }
+}
+
 // A moment is in a gap just when no reading came within the gap limit before it, or the data has
 // stopped since.
 pub proof fn gaps_are_silences(series: Series, rule: Rule, at: Moment) {
