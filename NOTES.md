@@ -24,7 +24,7 @@
 - A recovery is counted from the first healthy reading after a page, and the alert clears at the first healthy reading where it has lasted that long. Until then the alert is firing, on the chart and in every score. A reading in breach meanwhile sends no page, and starts the recovery over. Before a page, one healthy reading resets the hold.
 - A gap pauses a recovery. None of a silence over the gap limit counts toward it. Nor does the time from an empty row to the next reading, even within the limit, where the hold would run on.
 - The recovery starts at 0s, and steps through the same lengths as the hold. It's pinned, swapped and saved with the rule, as `recovery_seconds`. A saved rule without that opens with 0s, and a negative one is refused.
-- The recovery is shown at the top, after the hold. A rule that's put into words gives its recovery, and so does the list of best rules, unless it's 0s.
+- The recovery is shown at the top, after the hold. A rule that's put into words gives its recovery, and so does the list of best rules, unless it's 0s. The top line, the pinned rule's line and a notice take another row if they need it, so that the recovery isn't cut off.
 - A gap earns no credit. An incident that lies wholly in one is missed, and marked "no data". Where rows are simply absent, the gap only starts at the gap limit, and until then the last reading's state stands.
 - An incident whose alert was already firing is caught, but it's flagged, counted on a line of its own, and has no delay.
 - An average that equals the threshold is healthy.
