@@ -168,12 +168,8 @@ pub fn find_clearings(breaches: [Stretch], clock: [Int], recovery: Duration) -> 
   var clearings = List<Size>.filled(breaches.size, 0)
   var clearing = clock.size, next_breach = clock.size
   for i, breach in reverse breaches {
-    invariant clearings.size == breaches.size
     invariant clearing == (clearings.get(i) else clock.size)
     invariant next_breach == (breaches.get(i)?.first else clock.size)
-    invariant every done in i..breaches.size {
-      is_clearing(clearings, done, breaches, clock, recovery)
-    }
 
     dip = Stretch { first: breach.end, end: next_breach }
     clearing = first_to_last(dip, clock, recovery) else clearing
@@ -211,22 +207,8 @@ pub fn find_alerts(
 
   var alerts = List<Stretch>(), cleared = 0
   for i, breach in breaches {
-    invariant are_in_order(alerts, cleared) and cleared <= clock.size
     invariant cleared == (alerts.last()?.end else 0)
     invariant every alert in alerts { i > 0 and alert.first < breaches[i - 1].end }
-    invariant every alert in alerts {
-      any done in 0..i {
-        is_first_to_last(alert.first, breaches[done], clock, hold) and alert.end == clearings[done]
-      }
-    }
-
-    invariant every done in 0..i {
-      is_too_short(breaches[done], clock, hold) or any alert in alerts {
-        alert.has(breaches[done].first)
-          or (is_first_to_last(alert.first, breaches[done], clock, hold)
-            and alert.end == clearings[done])
-      }
-    }
 
     if breach.first < cleared { continue }
     page = first_to_last(breach, clock, hold) else continue

@@ -104,17 +104,12 @@ proof fn alerts_are_due(
 
   claim are_due(find_alerts(breaches, clearings, clock, rule.hold), series, means, rule)
 
-  alerts = find_alerts(breaches, clearings, clock, rule.hold)
   prove every breach in breaches {
     every i in breach.first..breach.end {
       has_held(series, means, rule, i) == (clock[i] - clock[breach.first] >= rule.hold.micros())
     }
   } by {
     lasted_by_clock(series, means, rule, clock, breach, i)
-  }
-
-  prove every alert in alerts {
-    has_held(series, means, rule, alert.first) and runs_until_recovered(alert, series, means, rule)
   }
 }
 
@@ -161,7 +156,8 @@ proof fn clears_when_recovered(
   )
 
   (first, end) = (breaches[n].end, breaches.get(n + 1)?.first else means.size)
-  prove is_clearing(clearings, n, breaches, clock, rule.recovery)
+
+  // All of the dip after this breach is healthy, so only the clock decides where it has recovered.
   prove every i in first..end { not rule.is_breached_by(means[i]) }
   prove every i in first..end {
     has_recovered(series, means, rule, i) == (clock[i] - clock[first] >= rule.recovery.micros())

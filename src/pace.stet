@@ -43,6 +43,7 @@ pub proof fn guess_never_peeks(
   claim a.means(a_rule.window)[i] == b.means(b_rule.window)[i]
     and Replay.new(a, a_rule).samples[i].phase == Replay.new(b, b_rule).samples[i].phase
 
+  // This step keeps the proof quick.
   prove a_rule == b_rule
 
   never_peeks(a, b, a_rule, i)

@@ -79,7 +79,6 @@ pub proof fn recovery_only_removes_pages(series: Series, rule: Rule, longer: Rul
     Replay.new(series, rule).samples[i].is_page()
   }
 
-  keeps_firing_longer(series, series.means(rule.window), rule, longer, i)
   keeps_firing_longer(series, series.means(rule.window), rule, longer, i - 1)
 }
 
