@@ -101,27 +101,47 @@ Headers are optional, and semicolons, tabs or bars may stand for the commas. A t
 A silence of more than 1.5 times the usual interval of the first ten rows is a gap, drawn as ░. If your readings come irregularly or change pace, set that limit yourself, as in `--gap 10m`. Such a silence pauses a breach: it doesn't end it, and doesn't count toward the hold or the recovery. A row with no value starts a gap at once, whatever the limit, but only the limit decides whether the hold is paused. The recovery is paused from that row until the next reading, since a gap is never healthy time.
 
 ## What's proved
-These hold for any readings, rule and incidents, once they've been read. The proofs cover the calls that return: arithmetic and indexes that aren't proved safe are checked at run time.
+These rules are proved for any readings, incidents and rule. The proofs don't rule out a crash, since arithmetic and indexes that aren't proved safe are checked as the program runs.
 
-| Proved | Where the proof stops |
-|-|-|
-| The readings that are replayed are just those that were read, in order. Two that disagree about one moment are refused. | Reading the CSV files, and placing local times in an hour that came twice, are only tested. |
-| Whether the alert is healthy, waiting or firing at a reading depends only on the rule and the readings up to then, and with a recovery, on the empty rows before then. A guessed gap limit depends only on the times of the ten earliest rows. | The gap limit is part of the rule. So without `--gap` or `--rule`, a page among the first ten rows can depend on when the rest of those ten came. The first threshold is suggested from the whole file. That the program starts with the guessed limit is only tested. |
-| The average is exactly that of the real readings in the window. A breach pages at the first reading where it has lasted the hold, not counting silences over the gap limit, unless an alert is still firing. Between two pages there's always a real reading with a healthy average, so a gap never splits a breach. | |
-| An alert clears at the first healthy reading where the average has stayed healthy for the recovery, not counting silences over the gap limit or the time from an empty row to the next reading. So it never clears before there's been that much time with data since the last reading in breach. | |
-| With a recovery of 0s, the alert is healthy, waiting or firing at each reading just as if rules had no recovery. Lengthening the recovery never adds or moves a page. | That a rule starts with 0s, and that a saved one without a recovery opens with 0s, are only tested. |
-| A moment is in a gap just when no reading came within the gap limit before it, or an empty row or the recording's end has come since, and then the alert is neither healthy nor firing. At any zoom and width, a column of the chart is flagged just when some of its time is in a gap. | Finding the empty rows and the end, drawing that flag as ░, and zooming and panning, are only tested. |
-| An incident is caught just when the alert was firing during it, and flagged just when that alert had paged before it began, with the time since that page. Otherwise its delay is the time until the first page during it. | Putting these into words is only tested. |
-| Every page is listed. It's a catch just when its alert was the first to fire during some incident, needless just when it fired during none, and otherwise a repeat. It's marked as at night just when its local time is in your night hours. | Finding that local time is only tested. |
-| Each count in the totals is of what its title says, the worst delay is the longest, and the time firing and the time with data are exact sums. | The percentage, the wording of the delay and where each total is drawn are only tested. |
-| The current and the pinned score are always those of their own rules, with the current night hours. | What each key does to the rule is only tested. |
-| A row's figures are exactly what its rule scores on the main screen, and choosing a row makes its rule current. Its detected count, total lag and noise come from that score as defined above. | Dividing that lag into a mean, counting those already firing, the "now" row, and drawing the table and the selection are only tested. |
-| A search that finishes has tried every combination of its thresholds, windows and holds. None of them beats a listed rule, by being better in noise, detected or lag and no worse in the other two. The list is empty just when none detects anything. | Choosing those thresholds, windows and holds, starting from your direction, recovery and gap limit, the order of the rows, breaking ties, leaving out gains of under a tenth and the warning that better rules may lie beyond are only tested. So is that a search ever finishes. |
-| Starting, running and closing a search leave the current and the pinned rule alone, and its screens change the rule only straight after you press Enter. They never replace a pin. Choosing another rule pins the old one if nothing was pinned. | That `f` starts a search and does nothing else, that Esc ends one, that Enter chooses, and that the main screen's keys don't change the rule meanwhile, are only tested. |
-| The chart and the reason for a miss are given each reading's own value, and its average cut to six places. Of the readings that they look at, the chart finds the true extremes, and the reason finds the longest breach, or else the nearest average. | Choosing a column's readings, drawing the curves and wording the reason are only tested. |
-| Saving writes the current rule and night hours. It replaces a file only straight after you press `y`, and nothing else changes a file. | That you're shown the question first, that it writes to the file you named, that the JSON reads back the same, and that it won't save over an input are only tested. |
+Three jobs are only tested, throughout:
+- Reading the files, the options and what you type. That includes placing local times, finding the empty rows and the recording's end, and choosing the rule that you start with.
+- What each key does, apart from the limits on Enter and `y` below.
+- Drawing and wording the results, including percentages, zooming and panning.
 
-Scoring is also compared with two slow models, which both vary the recovery. One has a reading each minute. The other has uneven readings and empty rows, and varies the gap limit, the night and the zone, and it checks repeats and every total. The chart's lanes of incidents, gaps and pages are checked column by column, after random zooming and panning.
+### When it pages
+- Every reading that was read is replayed, in order, and none is made up. Two values for one moment are refused.
+- The rule never peeks. The alert's state at a reading depends only on the rule and the rows up to then. The gap limit is part of the rule, and a guessed one comes from the ten earliest rows. So without `--gap` or `--rule`, a page among those ten can depend on when the rest of them came. The first threshold is suggested from the whole file.
+- The average is exactly that of the real readings in the window.
+- A breach pages at the first reading where it has lasted the hold, unless an alert is still firing. A silence over the gap limit doesn't count toward the hold.
+- One unbroken breach pages once at most, even across a gap.
+- An alert clears at the first healthy reading where the average has stayed healthy for the recovery. Time in a gap never counts toward that, so if every reading is followed by a silence over the gap limit, an alert with a recovery never clears.
+- With a recovery of 0s, the alert behaves just as if rules had no recovery. Lengthening the recovery never adds or moves a page.
+
+### Gaps and the chart
+- A gap begins at an empty row, at the recording's end, or when the gap limit has passed with no reading. It lasts until the next reading, and counts as neither healthy nor firing. Time before the first reading is a gap too.
+- At any zoom, a column of the chart is marked as having a gap just when some of its time is in one.
+- The chart finds the true highest and lowest value and average among a column's readings. The reason for a miss finds the longest that a breach had lasted, or else the average that came nearest. Picking out the readings for each is only tested.
+
+### The score
+- An incident is caught just when the alert was firing during it.
+- It's flagged "already firing" just when that alert paged before it began. Otherwise its delay is the time until the first page during it.
+- Every page is counted. It's a catch if its alert was the first to fire during some incident, needless if it fired during none, and otherwise a repeat.
+- A page is at night just when its local time is in your night hours. Finding that local time is only tested.
+- Each count in the totals is right, as are the time firing and the time with data. "Caught" includes incidents that were already firing. "Worst delay" is the longest delay, so it leaves out those and the missed ones.
+- The current and the pinned score always belong to their own rules, and use the current night hours.
+
+### The search
+- A row's detected count, noise and total lag are exactly what its rule scores on the main screen, and choosing a row makes its rule current. The row's other columns come from that same score, but filling them in is only tested: already firing, needless pages, at night, repeats and time firing. So are the mean lag and the "now" row.
+- A search that finishes has tried every combination of its thresholds, windows and holds. That it finishes, that it picks the right ones to try, and that it keeps your direction, recovery and gap limit are only tested.
+- No rule that was tried beats a listed one, by being better in noise, detected or lag and no worse in the other two. The list is empty just when no rule detects anything. The order of the rows, breaking ties, leaving out gains of under a tenth and the warning that better rules may lie beyond are only tested.
+- A search and its list change your rule only when you press Enter, and never replace a pin. If you choose another rule and nothing is pinned, the old one is pinned. That the main screen's keys do nothing meanwhile is only tested.
+
+### Saving
+- It's the current rule and night hours that are saved. That the JSON gives each setting correctly, reads back the same and goes to the file you named is only tested.
+- A file is replaced only straight after you press `y`, and nothing but saving changes a file. That you're asked first, and that it won't save over an input, are only tested.
+
+## What else is tested
+Scoring is compared with two slow models, which both vary the recovery. One has a reading each minute. The other has uneven readings and empty rows, and varies the gap limit, the night and the zone, and it checks repeats and every total. The chart's lanes of incidents, gaps and pages are checked column by column, after random zooming and panning.
 
 A test tunes a month of one-second readings, or 2.6 million. At that size a key takes about a third of a second, and it needs about 500 MB.
 
