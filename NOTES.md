@@ -1,7 +1,7 @@
 # Notes
 
 ## Open questions
-- Should a gap pause a recovery, or start it over? The ticket doesn't mention gaps, and counting one as healthy time would break rule 5. Today it pauses the recovery, as a long silence pauses the hold.
+None.
 
 ## What must always hold
 1. The rule never peeks: whether I'm paged at some moment depends only on the readings up to that moment, missing ones included, and on the rule, which includes its gap limit.
@@ -44,6 +44,7 @@
 - The first row is a header if it starts with some text, and has no digit where a time belongs.
 - Rows may be in any order. A repeated reading is dropped, but two values for one time are refused, as is any row that can't be read.
 - A local time that the clocks skipped is refused. Readings in an hour that came twice are told apart by the order of their rows, oldest or newest first, and are refused if they're out of order. If nothing shows the clocks going back, they're in the first of the two. So is an incident's time, unless it would then not end after it starts.
+- An incident that's listed twice counts twice.
 - Delays are rounded down: to the second from 1s, to the minute from 1h, and to the hour from 1d.
 - The made-up month is in UTC, whatever the local zone.
 - Quitting doesn't save, but prints the last rule. The program won't start if it would save over its readings or incidents.

@@ -1,5 +1,7 @@
 # Reviews
 
+The owner has answered every question in the two reviews of 2027-01-06, and NOTES.md has the rules that stand.
+
 ## 2027-01-06, at 265f533: no bug found
 
 ### What I tried
