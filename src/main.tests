@@ -218,7 +218,6 @@ test "a full disk is reported in full, whatever the length of the name" {
 
 test "a saved recovery opens again, a missing one is 0s, and a negative one is refused" {
   run_as_written()
-  noon = 1_780_315_200
   lines: List<Text> = List.filled_by(120, minute => {
     is_high = [90, 91, 92, 94, 95, 96, 98, 99].has(minute)
     rows(noon + 60 * minute, 1, 60, if is_high { 50 } else { 10 })
@@ -242,4 +241,76 @@ test "a saved recovery opens again, a missing one is 0s, and a negative one is r
   Stdin.after(1s, "q")
   expect main() == 0 and last_screen().contains("recovery {recovery} r/R")
   expect last_screen().words().list().join(" ").contains("Repeat pages {repeats}")
+}
+
+// 12:00 on 2026-06-01, in UTC.
+const noon = 1_780_315_200
+
+// Runs the program, and returns the screen after these keys, with its words evenly spaced.
+fn screen_after(keys: Str) -> Text {
+  Stdout.out.clear()
+  if not keys.is_empty() { Stdin.after(1s, keys) }
+  Stdin.after(2s, "\x03")
+  _ = main()
+  last_screen().words().list().join(" ")
+}
+
+fn add_options(options: Str) {
+  Env.arguments.extend(options.words().map(word => Text(word)))
+}
+
+fn sparse_warning(from: Str, limit: Str) -> Text {
+  "From Jun 01 {from}, readings come further apart than the gap limit of {limit}, so holds and recoveries can't run there. Raise the limit with --gap."
+}
+
+// There's a reading each minute until 13:00, and then `slow` more that are 5 minutes apart, with
+// spikes at 13:10 and 13:30.
+fn write_slowing_file(slow: Size) {
+  later: List<Text> =
+    List.filled_by(slow, i => rows(noon + 3900 + 300 * i, 1, 0, if i is 1 | 5 { 50 } else { 10 }))
+  Fs.files["load.csv"] = concat([rows(noon, 61, 60, 10), later.join("")])
+  Fs.files["incidents.csv"] = []
+}
+
+test "it warns where readings slow down, at first and after h or r, and the scores stay" {
+  run_as_written()
+  write_slowing_file(10)
+  add_options(each("", "--gap 90s"))
+  (keys, phrase, is_warned) = each(
+    ("", "No incidents", true),
+    ("t30\r", "Needless pages 2", false),
+    ("t30\rr", "Needless pages 1", true),
+    ("t30\rph", "Needless pages 0 2", true),
+    ("t30\rr0r", "recovery 2m", true),
+  )
+  screen = screen_after(keys)
+  expect screen.contains(phrase) and screen.contains(sparse_warning("13:00", "1m30s")) == is_warned
+}
+
+test "readings that come just at the gap limit get no such warning, and can recover" {
+  run_as_written()
+  write_slowing_file(10)
+  add_options("--gap 5m")
+  expect not screen_after("").contains("can't run")
+
+  screen = screen_after("t30\rr")
+  expect screen.contains("Needless pages 2") and not screen.contains("can't run")
+}
+
+test "nine slow readings get no warning, and nor does the made-up month" {
+  run_as_written()
+  write_slowing_file(9)
+  if each(false, true) { Env.arguments.clear() }
+  screen = screen_after(each("", "h"))
+  expect screen.contains("A silence over 1m30s is a gap.") and not screen.contains("--gap")
+}
+
+test "empty rows between the readings don't hide how far apart those are" {
+  run_as_written()
+  pairs = List.filled_by(60, i => "{noon + 60 * i},10\n{noon + 60 * i + 30},\n")
+  Fs.files["load.csv"] = copy pairs.join("").bytes
+  expect screen_after("").contains(sparse_warning("12:00", "45s"))
+
+  add_options("--gap 90s")
+  expect not screen_after("").contains("can't run")
 }
