@@ -314,3 +314,44 @@ test "empty rows between the readings don't hide how far apart those are" {
   add_options("--gap 90s")
   expect not screen_after("").contains("can't run")
 }
+
+type LimitSource = guessed | saved | option
+type Count = Int where 1 <= it <= 12
+
+table Wait  | seconds: Int {
+  usual     | 60
+  at_limit  | 90
+  just_over | 91
+  slow      | 300
+}
+
+test "the first stretch that's too slow to hold or recover in is named, whatever set the limit" (
+  stretches: List<(Count, Wait, Bool)>,
+  source: LimitSource,
+) {
+  run_as_written()
+
+  // The opening rows suggest a limit of 90s. There's a mark for each wait from the last of them on.
+  var text = rows(noon - 540, 10, 60, 1), times: List<Int> = [noon], marks = ""
+  for (count, wait, has_empty_rows) in stretches.first_items(6) {
+    for _ in 0..count {
+      at = times[times.size - 1] + wait.seconds
+      if has_empty_rows { text.add("{at - wait.seconds / 2},\n") }
+      text.add("{at},1\n")
+      times.push(at)
+      marks.add(if wait is :just_over | :slow { "x" } else { "." })
+    }
+  }
+
+  Fs.files["load.csv"] = copy text.bytes
+  if source is :saved { start_from_rule(90s) }
+  if source is :option { add_options("--gap 90s") }
+  key = each("", "h", "r")
+  screen = screen_after(key)
+  if marks.find_bytes("x".repeat(10)) is some(first) {
+    from = zone.format("%H:%M", Moment.from_seconds(times[first]))
+    expect screen.contains(sparse_warning(from, "1m30s")) and not screen.contains("Most rows")
+  } else {
+    expect not screen.contains("can't run")
+  }
+}
