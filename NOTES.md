@@ -39,7 +39,8 @@ None.
 - Where pages share a column of the chart, a needless one at night shows first, then a needless one, a catch and a repeat.
 - Where incidents share a column, a miss shows first, then one that was already firing. A number is left out if it has no room.
 - The first threshold and its step are suggested from the whole file. They and a guessed gap limit are then plain settings, and the gap limit is saved with the rule, as are the night hours. `--gap` and `--night` override a saved rule's.
-- The first screen warns if a guessed or saved gap limit is below the whole file's usual interval, or is twice that or more.
+- If ten readings in a row each come more than the gap limit after the one before, a warning says that holds and recoveries can't run there, and names `--gap`. It gives the local time, to the minute, of the reading that the first such stretch starts from. Empty rows aren't readings, and it doesn't matter what set the limit. It's shown whole on the first screen and after each `h` or `r`, but not `H` or `R`, and stays until the next key.
+- Otherwise, the first screen warns if a guessed or saved gap limit is below the whole file's usual interval, or is twice that or more.
 - A row with no value helps to set the usual interval, the gap limit and the chart's ends. If another row has a value for the same time, that one counts.
 - The first row is a header if it starts with some text, and has no digit where a time belongs.
 - Rows may be in any order. A repeated reading is dropped, but two values for one time are refused, as is any row that can't be read.

@@ -100,6 +100,8 @@ Headers are optional, and semicolons, tabs or bars may stand for the commas. A t
 
 A silence of more than 1.5 times the usual interval of the first ten rows is a gap, drawn as ░. If your readings come irregularly or change pace, set that limit yourself, as in `--gap 10m`. Such a silence pauses a breach: it doesn't end it, and doesn't count toward the hold or the recovery. A row with no value starts a gap at once, whatever the limit, but only the limit decides whether the hold is paused. The recovery is paused from that row until the next reading, since a gap is never healthy time.
 
+So where readings keep coming further apart than the limit, no hold is met and no recovery ends, and either can hide needless pages. If ten readings in a row come that way, a warning says where the first such stretch starts. It's on the first screen, and comes back after each `h` or `r`.
+
 ## What's proved
 These rules are proved for any readings, incidents and rule. The proofs don't rule out a crash, since arithmetic and indexes that aren't proved safe are checked as the program runs.
 
@@ -119,6 +121,7 @@ Three jobs are only tested, throughout:
 
 ### Gaps and the chart
 - A gap begins at an empty row, at the recording's end, or when the gap limit has passed with no reading. It lasts until the next reading, and counts as neither healthy nor firing. Time before the first reading is a gap too.
+- The first stretch of ten readings that each come more than the gap limit after the one before is always found, and nothing else is taken for one. Showing the warning is only tested.
 - At any zoom, a column of the chart is marked as having a gap just when some of its time is in one.
 - The chart finds the true highest and lowest value and average among a column's readings. The reason for a miss finds the longest that a breach had lasted, or else the average that came nearest. Picking out the readings for each is only tested.
 

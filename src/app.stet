@@ -4,6 +4,7 @@ part finder, navigation
 import ./figures { Figures }
 import ./input
 import ./night { Night }
+import ./pace
 import ./replay { Span }
 import ./rule { Rule }
 import ./search { Findings, Search }
@@ -80,12 +81,22 @@ pub fn App.change_window(edit self, way: Way) {
 
 pub fn App.change_hold(edit self, way: Way) {
   @try_rule(Rule { ..@rule(), hold: next_hold(@rule().hold, way, @study.recording.interval) })
+  if way is :forward { @warn_of_sparse_readings() }
 }
 
 // It steps through the same lengths as the hold.
 pub fn App.change_recovery(edit self, way: Way) {
   recovery = next_hold(@rule().recovery, way, @study.recording.interval)
   @try_rule(Rule { ..@rule(), recovery })
+  if way is :forward { @warn_of_sparse_readings() }
+}
+
+// Where every silence is a gap, a hold or a recovery removes pages just because it never ends.
+pub fn App.warn_of_sparse_readings(edit self) {
+  (readings, limit) = (@study.recording.series.readings[..], @rule().gap_after)
+  first = pace.find_sparse_stretch(readings, limit) else return
+  from = words.local_time(readings[first].at, @study.local)
+  @notice = "From {from}, readings come further apart than the gap limit of {words.duration(limit)}, so holds and recoveries can't run there. Raise the limit with --gap."
 }
 
 pub fn App.flip_direction(edit self) {

@@ -19,7 +19,7 @@ pub fn describe_focus(app: App) -> Text {
   }
 }
 
-fn when(app: App, at: Moment) -> Text { app.study.local.format("%b %d %H:%M", at) }
+fn when(app: App, at: Moment) -> Text { words.local_time(at, app.study.local) }
 
 fn overview(app: App) -> Text {
   pages = app.current.score.pages.size.with_noun("page", "pages")

@@ -81,7 +81,8 @@ fn load(options: Options) -> App {
 
   rule = Rule { ..start, gap_after: options.gap else start.gap_after }
   var app = App.new(study, rule, step, options.night else night)
-  if options.gap is none { warn_of_other_pace(edit app) }
+  app.warn_of_sparse_readings()
+  if app.notice.is_empty() and options.gap is none { warn_of_other_pace(edit app) }
   app
 }
 

@@ -124,6 +124,11 @@ fn rows(from: Int, count: Size, step: Int, value: Int) -> Text {
   List.filled_by(count, i => "{from + i * step},{value}\n").join("")
 }
 
+// Writes 40 rows from 600s on. They're `step` seconds apart, except that every eighth comes early.
+fn mostly_at_pace(step: Int) -> Text {
+  List.filled_by(5, i => rows(600 + i * (7 * step + 1), 8, step, 1)).join("")
+}
+
 test "readings that come later, and faster, don't change an earlier page" {
   run_as_written()
   later = each("", rows(1800, 40, 15, 1))
@@ -142,7 +147,7 @@ test "it warns if the gap limit doesn't suit most of the file, unless the user c
   run_as_written()
   (step, options, is_warned) =
     each((60, "", false), (90, "", false), (91, "", true), (45, "", true), (15, "--gap 90s", false))
-  Fs.files["load.csv"] = concat([rows(0, 10, 60, 1), rows(600, 40, step, 1)])
+  Fs.files["load.csv"] = concat([rows(0, 10, 60, 1), mostly_at_pace(step)])
   Env.arguments.extend(options.words().map(word => Text(word)))
   Stdin.after(1s, "\x03")
   _ = main()
@@ -189,13 +194,15 @@ test "a limit that hides a lost reading or invents a gap gets a warning, if gues
   run_as_written()
   step = each(10, 45, 46, 60, 90, 91, 300)
   is_saved = each(false, true)
-  Fs.files["load.csv"] =
-    concat([rows(0, if is_saved { 0 } else { 10 }, 60, 1), rows(600, 40, step, 1)])
+  is_steady = each(false, true)
+  later = if is_steady { rows(600, 40, step, 1) } else { mostly_at_pace(step) }
+  Fs.files["load.csv"] = concat([rows(0, if is_saved { 0 } else { 10 }, 60, 1), later])
   if is_saved { start_from_rule(90s) }
-  Stdin.after(1s, "\x03")
-  _ = main()
+  screen = screen_after("")
   (invents_gap, hides_loss) = (step > 90, 2 * step <= 90)
-  expect last_screen().contains("Set it with --gap.") == (invents_gap or hides_loss)
+  is_sparse = invents_gap and is_steady
+  expect screen.contains("holds and recoveries can't run") == is_sparse
+  expect screen.contains("Set it with --gap.") == ((invents_gap or hides_loss) and not is_sparse)
 }
 
 test "a save that fails says why, even if the path is long" {

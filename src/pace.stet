@@ -1,7 +1,7 @@
 // How often a file's rows come, and so how long a silence has to be to count as a gap.
 import ./replay { Replay, never_peeks, stops_agree }
 import ./rule { Rule }
-import ./series { Series }
+import ./series { Reading, Series }
 
 // The gap limit decides whether a silence counts toward the hold, so one that was worked out from
 // the whole file would let later readings change earlier pages. It's taken from just this many
@@ -20,6 +20,35 @@ pub fn usual_interval(sorted_times: [Moment]) -> Duration {
 // One missed reading makes a gap, but one that's a little late doesn't.
 pub fn guess_gap_limit(sorted_times: [Moment]) -> Duration {
   usual_interval(sorted_times.first_items(opening_rows)) * 3 / 2
+}
+
+// This many silences in a row are a pace that the gap limit doesn't suit, and not just an outage.
+const sparse_silences = 10
+
+// Says whether each of the ten readings after `start` comes more than `limit` after the one before.
+spec fn is_sparse_from(readings: [Reading], start: Int, limit: Duration) -> Bool {
+  0 <= start < readings.size - 10
+    and every i in start + 1..=start + 10 { readings[i].at - readings[i - 1].at > limit }
+}
+
+// Finds the reading that the first such stretch starts from. No hold or recovery can run there.
+pub fn find_sparse_stretch(readings: [Reading], limit: Duration) -> Size? {
+  claim if result is some(first) { is_sparse_from(readings, first, limit) }
+  claim every start in 0..readings.size {
+    if is_sparse_from(readings, start, limit) { result is some(first) and first <= start }
+  }
+
+  var first = 0
+  for i in 1..readings.size {
+    invariant first < i <= first + sparse_silences
+    invariant every done in first + 1..i { readings[done].at - readings[done - 1].at > limit }
+    invariant every start in 0..first { not is_sparse_from(readings, start, limit) }
+
+    if readings[i].at - readings[i - 1].at <= limit { first = i }
+    if i - first == sparse_silences { return first }
+  }
+
+  none
 }
 
 // Two files whose first ten rows have the same times get the same gap limit. So with that limit, as

@@ -1,5 +1,6 @@
 // How numbers, rules and outcomes are put into words.
 import time
+import zone { Zone }
 import ./rule { Rule }
 import ./series { Value }
 import ./steps { Grid }
@@ -17,6 +18,8 @@ pub fn short_number(value: Value) -> Text {
 
   exact[..8].trim_suffix(".")
 }
+
+pub fn local_time(at: Moment, local: Zone) -> Text { local.format("%b %d %H:%M", at) }
 
 // Reads a list such as "5m 1h", for a constant.
 pub fn durations(text: Str) -> List<Duration> {
