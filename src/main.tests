@@ -362,3 +362,49 @@ test "the first stretch that's too slow to hold or recover in is named, whatever
     expect not screen.contains("can't run")
   }
 }
+
+const new_york = "EST5EDT,M3.2.0,M11.1.0"
+
+// Returns a row for each minute from midnight, on the day when the clocks go back, up to `last`.
+// The readings from 01:20 to 01:29 are high.
+fn rows_into_repeated_hour(last: Int) -> List<Text> {
+  List.filled_by(last + 1, m => {
+    "2026-11-01 0{m / 60}:{(m % 60).zero_pad(2)},{if 80 <= m < 90 { 50 } else { 10 }}\n"
+  })
+}
+
+fn has_gap_lane_mark(screen: Str) -> Bool {
+  (_, lane) = screen.cut_text("gaps ░ ")
+  (lane else panic("there's no lane of gaps")).cut(' ').0.contains("░")
+}
+
+test "an empty row beside a reading, in the hour that came twice, moves nothing" {
+  run_as_written()
+  Env.vars["TZ"] = new_york
+  var lines = rows_into_repeated_hour(100)
+  for place in each([], [70], [71]) { lines.insert(place, "2026-11-01 01:10,\n") }
+  if each(false, true) { lines.reverse() }
+  Fs.files["load.csv"] = copy lines.join("").bytes
+  Fs.files["incidents.csv"] = copy "2026-11-01 01:20,2026-11-01 01:30".bytes
+  screen = screen_after("t30\r")
+  expect screen.contains("0s late") and screen.contains("Needless pages 0")
+  expect screen.contains("Time firing 9.9%") and not has_gap_lane_mark(screen)
+}
+
+test "a last row that's doubled, in the hour that came twice, is dropped" {
+  run_as_written()
+  Env.vars["TZ"] = new_york
+  Fs.files["load.csv"] = concat([rows_into_repeated_hour(60).join(""), "2026-11-01 01:00,10\n"])
+  Fs.files["incidents.csv"] = []
+  expect not has_gap_lane_mark(screen_after(""))
+}
+
+test "hourly readings have both of the hours that came twice" {
+  run_as_written()
+  Env.vars["TZ"] = new_york
+  lines = ["00:00,10", "01:00,10", "01:00,50", "02:00,10", "03:00,10"]
+  Fs.files["load.csv"] = copy lines.map(line => "2026-11-01 {line}\n").join("").bytes
+  Fs.files["incidents.csv"] = copy "2026-11-01T01:00:00-05:00,2026-11-01T02:00:00-05:00".bytes
+  screen = screen_after("t30\r")
+  expect screen.contains("0s late") and screen.contains("Time firing 20.0%")
+}
