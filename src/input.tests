@@ -216,3 +216,58 @@ test "incidents read back as written, with any separator and any marks in their 
   expect parse_incidents(text, berlin())
     == names.map(name => Incident { span: minutes(1, 2), name })
 }
+
+table Step | length: Duration {
+  short    | 1m
+  half     | 30m
+  hour     | 1h
+  long     | 70m
+}
+
+table Cell | text: Str {
+  low      | "1"
+  high     | "9"
+  empty    | ""
+}
+
+type Extra = repeat | empty_before | empty_after
+type HalfHours = Int where 0 <= it <= 5
+
+// Returns all that a page or a score can depend on, or none if the file is refused.
+fn substance(take rows: List<Text>, is_newest_first: Bool) -> Recording? {
+  if is_newest_first { rows.reverse() }
+  read = parse_readings(rows.join(""), berlin()) catch _ { return none }
+
+  // An empty row doesn't stop a reading that has the same time.
+  readings = read.series.readings
+  var stops = read.series.stops.filter(stop => not readings.any(reading => reading.at == stop))
+  stops.dedup()
+  series = Series.new(readings, stops) catch _ { panic("they were read once already") }
+  Recording { ..read, series }
+}
+
+test "if readings usually come under an hour apart, no repeated or empty row beside one matters" (
+  start: HalfHours,
+  rows: List<(Step, Cell, List<Extra>)>,
+  is_newest_first: Bool,
+) {
+  // The file may start, stop or fall silent in either of the two hours, which begin at midnight.
+  var at = time.Date { year: 2026, month: 10, day: 25 }.start_of_day() + 30m * (start - 1)
+  var plain = List<Text>(), padded = List<Text>(), reading_times = List<Moment>()
+  for (step, cell, extras) in rows.first_items(each(2, 4, 8, 30)) {
+    when = berlin().format("%F %T", at)
+    (row, empty_row) = ("{when},{cell.text}\n", "{when},\n")
+    plain.push(row)
+    padded.push(
+      empty_row.repeat(extras.count(extra => extra is :empty_before))
+        + row.repeat(1 + extras.count(extra => extra is :repeat))
+        + empty_row.repeat(extras.count(extra => extra is :empty_after))
+    )
+    if cell is not :empty { reading_times.push(at) }
+    at += step.length
+  }
+
+  if pace.usual_interval(reading_times) < 1h {
+    expect substance(padded, is_newest_first) == substance(plain, is_newest_first)
+  }
+}
