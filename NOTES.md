@@ -16,6 +16,7 @@ None.
 10. Searching never loses my pinned rule, and changes my rule only when I press Enter.
 11. With a recovery of 0s, every page and score is what it would be if rules had no recovery.
 12. Lengthening the recovery can only remove pages. It never adds or moves one.
+13. Where readings usually come under an hour apart, repeating a row next to itself, or putting an empty row for the same time beside it, changes no page or score.
 
 ## Other rules
 - `--gap` is optional. Without it or `--rule`, the gap limit is guessed from the times of the ten earliest rows, so a page among those ten can depend on when the rest of them came. No later row can change a page.
@@ -44,7 +45,8 @@ None.
 - A row with no value helps to set the usual interval, the gap limit and the chart's ends. If another row has a value for the same time, that one counts.
 - The first row is a header if it starts with some text, and has no digit where a time belongs.
 - Rows may be in any order. A repeated reading is dropped, but two values for one time are refused, as is any row that can't be read.
-- A local time that the clocks skipped is refused. Readings in an hour that came twice are told apart by the order of their rows, oldest or newest first, and are refused if they're out of order. If nothing shows the clocks going back, they're in the first of the two. So is an incident's time, unless it would then not end after it starts.
+- A local time that the clocks skipped is refused. Readings in an hour that came twice are told apart by the order of their rows, oldest or newest first, and are refused if they're out of order. The clocks went back where the time steps back, or else where one time has two different values. An empty row isn't a value. If nothing shows it, the rows are all in the first of the two hours, except that where readings usually come an hour or more apart by the local clock, and that hour has only one time in it, two rows for that time are an hour apart.
+- An incident's time in an hour that came twice is in the first of the two, unless it would then not end after it starts.
 - An incident that's listed twice counts twice.
 - Delays are rounded down: to the second from 1s, to the minute from 1h, and to the hour from 1d.
 - The made-up month is in UTC, whatever the local zone.

@@ -98,6 +98,8 @@ incidents.csv has a start, an end and perhaps a name.
 
 Headers are optional, and semicolons, tabs or bars may stand for the commas. A time is ISO 8601, or Unix seconds or milliseconds. A plain number is always Unix time, so write 2026-06-01 and not 20260601. Values are kept to six decimal places, and must be within 9.2e12 of zero.
 
+When the clocks go back, an hour of local times comes twice. The second hour starts where the rows' time steps back, or where one time has two different values. If the rows show neither, they're all taken to be in the first hour, and a second row for one time is a repeat. The exception is a file whose readings usually come an hour or more apart: if that hour has just one time in it, two rows for that time are an hour apart. **This can put readings an hour out,** as when a file starts in the second hour, an outage hides the change, or an hourly file has a doubled row there. An incident's time is in the first hour, unless it would then not end after it starts. Times with offsets, such as `2026-11-01T01:10:00-05:00`, avoid all of this, and so do Unix times.
+
 A silence of more than 1.5 times the usual interval of the first ten rows is a gap, drawn as ░. If your readings come irregularly or change pace, set that limit yourself, as in `--gap 10m`. Such a silence pauses a breach: it doesn't end it, and doesn't count toward the hold or the recovery. A row with no value starts a gap at once, whatever the limit, but only the limit decides whether the hold is paused. The recovery is paused from that row until the next reading, since a gap is never healthy time.
 
 So where readings keep coming further apart than the limit, no hold is met and no recovery ends, and either can hide needless pages. If ten readings in a row come that way, a warning says where the first such stretch starts. It's on the first screen, and comes back after each `h` or `r`.

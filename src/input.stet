@@ -112,7 +112,7 @@ pub fn parse_readings(text: Str, local: Zone) -> Recording {
   var rows = List<Row>()
   header =
     each_row(text, time_columns: 1, (line, cells) => rows.push(parse_row(line, cells, local)))
-  repeated_hour.resolve(edit rows) catch e {
+  repeated_hour.resolve(edit rows, local) catch e {
     fail problem_at(e.line, "this time came twice, so add its offset, or put the rows in order")
   }
 

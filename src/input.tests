@@ -63,6 +63,19 @@ test "the clocks can go back during a gap of just an hour" {
     == ["2026-10-25T00:00:00Z 1", "2026-10-25T00:10:00Z 2", "2026-10-25T01:10:00Z 3"]
 }
 
+test "an empty row between two values for one time doesn't hide the clocks going back" {
+  rows = ["02:00,1", "02:10,", "02:10,2", "02:10,", "02:10,3"].map(row => "2026-10-25 {row}")
+  expect listed(rows.join("\n"))
+    == ["2026-10-25T00:00:00Z 1", "2026-10-25T00:10:00Z 2", "2026-10-25T01:10:00Z 3"]
+}
+
+test "in an hourly file, two rows for the time that came twice are an hour apart" {
+  (first, second, hours) = each(("1", "1", [0, 1]), ("", "1", [1]), ("1", "", [0]))
+  rows = ["01:00,1", "02:00,{first}", "02:00,{second}", "03:00,1"].map(row => "2026-10-25 {row}")
+  read = listed(rows.join("\n"))
+  expect read[1..read.size - 1] == hours.map(hour => "2026-10-25T0{hour}:00:00Z 1")
+}
+
 test "a time that came twice is refused if its row is out of order" {
   rows = ["01:00", "01:30", "03:00", "03:30", "02:30"].map(at => "2026-10-25 {at},1")
   expect refusal(rows.join("\n")).starts_with("line 5: this time came twice")
