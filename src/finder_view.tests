@@ -4,6 +4,7 @@ import ./demo
 import ./helpers { afternoon_of }
 import ./night { usual_night }
 import ./rule_file
+import ./study { Study }
 import ./view
 
 with Fs, Disk = FakeDisk.new()
@@ -190,11 +191,50 @@ test "it says that better rules may lie beyond a listed one at the edge" {
   ]
 }
 
-fn demo_tuner() -> Tuner {
-  study = demo.made_up_month()
+test "it says so too if a rule at the edge only ties with a listed one" {
+  var tuner = usual_tuner()
+  (keys, may_lie_beyond) = each(("f", false), ("[f", true))
+  screen = tuner.press(keys)
+  expect rows_of(screen)[1..]
+    == ["> 30 off 1m 1/1 0 1m 0 0 0 0 7.5%", "30 off 0s 1/1 0 0s 1 1 0 0 9.2%"]
+  expect shows(screen, "better ones may lie beyond") == may_lie_beyond
+}
+
+test "it doesn't send me past a rule that can't be bettered, even one at the edge" {
+  var tuner = tuner_with_highs(minute => 90 <= minute < 100)
+  screen = tuner.press("t79\rf")
+  expect rows_of(screen)[1..] == ["> 49 off 0s 1/1 0 0s 0 0 0 0 8.3%"]
+  expect not shows(screen, "beyond")
+}
+
+// It starts from the rule and the step that the program suggests.
+fn opened(study: Study) -> Tuner {
   (rule, step) = study.first_guess()
   Tuner { app: App.new(study, rule, step, usual_night) }
 }
+
+test "on a count that's nearly always 0, it says to look further until it finds a quiet rule" {
+  // It starts on a Monday. Each Tuesday has a harmless rise, and each Thursday an incident.
+  (day, week) = (1440, 7 * 1440)
+  incidents = List.filled_by(4, i => (i * week + 3 * day, i * week + 3 * day + 30))
+  errors = afternoon_of(4 * week, incidents, minute => {
+    if 0 <= minute % week - day < 40 { return 20 }
+    if 0 <= minute % week - 3 * day < 30 { 500 } else { 0 }
+  })
+
+  var tuner = opened(errors.study.value)
+  expect shows(tuner.press(""), "above 0 ↑↓ by 0.1")
+
+  near = tuner.press("f")
+  expect rows_of(near)[1..] == ["> 0 off 0s 4/4 0 0s 4 4 0 0 0.7%"]
+  expect shows(near, "better ones may lie beyond")
+
+  _ = tuner.press(escape)
+  far = tuner.press("]]f")
+  expect rows_of(far)[1..] == ["> 20 off 0s 4/4 0 0s 0 0 0 0 0.3%"] and not shows(far, "beyond")
+}
+
+fn demo_tuner() -> Tuner { opened(demo.made_up_month()) }
 
 test "the made-up month has a rule that catches six with no noise" {
   var tuner = demo_tuner()
