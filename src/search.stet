@@ -180,11 +180,53 @@ pub spec fn Findings.is_for(self, study: Study, night: Night) -> Bool {
   }
 }
 
+spec fn is_flawless(figures: Figures, study: Study) -> Bool {
+  figures.detected == study.incidents.size
+    and figures.noise() == 0
+    and figures.total_lag_micros == 0
+}
+
+spec fn ties(a: Figures, b: Figures) -> Bool {
+  a.noise() == b.noise() and a.detected == b.detected and a.total_lag_micros == b.total_lag_micros
+}
+
+spec fn is_at_edge(threshold: Value, grid: Grid) -> Bool {
+  threshold == grid.thresholds.first() or threshold == grid.thresholds.last()
+}
+
+spec fn differs_from(row: Candidate, other: Rule, study: Study, night: Night) -> Bool {
+  if Trial.new(study, other, night) returns trial {
+    not ties(Figures.new(trial.score), row.figures)
+  }
+}
+
+// Says whether no rule at the grid's edge, scored as on the main screen, ties with this one.
+spec fn is_clear_of_edge(row: Candidate, grid: Grid, study: Study, night: Night) -> Bool {
+  every window in grid.windows {
+    every threshold in grid.thresholds {
+      every hold in grid.holds {
+        if is_at_edge(threshold, grid) {
+          differs_from(row, Rule { ..row.rule, window, threshold, hold }, study, night)
+        }
+      }
+    }
+  }
+}
+
 pub fn Search.findings(self) -> Findings {
   require @is_finished()
   claim result.grid == @grid and result.is_for(@study.value, @night)
   claim result.rows.is_empty() == every found in @tried {
     every each in found.value { each.figures.detected == 0 }
+  }
+
+  // The user isn't sent past a rule that can't be bettered. Otherwise, they're told to look further
+  // unless no rule at the edge does as well as a listed one.
+  claim if any row in result.rows { is_flawless(row.figures, @study.value) } {
+    not result.reaches_edge()
+  } else {
+    result.reaches_edge()
+      or every row in result.rows { is_clear_of_edge(row, @grid, @study.value, @night) }
   }
 
   tried = @tried.flat_map(found => found.value)
