@@ -56,6 +56,6 @@ None.
 - The list's "already firing" counts only detected incidents, so it can be lower than the main screen's.
 - The rules that detect something are ordered by least noise, most detected and least lag, all unrounded, and then by least time firing, shortest window, shortest hold, threshold nearest the current one and lowest threshold. The first is listed. A later one is listed just if it detects more than the last one listed, or as many with a lag that's lower by a tenth or more. Nothing is lower than zero.
 - In the search, time firing only breaks ties. So a rule that pages once, within 1h before an incident, and then never stops firing has no noise, and can come first.
-- The list says that better rules may lie beyond if a listed rule has the highest or lowest threshold that was tried. With no incidents, or no rule that detects one, there's a message and no list.
+- The list says that better rules may lie beyond if any rule at the highest or lowest threshold that was tried has exactly the noise, detected and unrounded lag of a listed one. It never says so if a listed rule detects every incident with no noise and no lag. With no incidents, or no rule that detects one, there's a message and no list.
 - Enter makes the selected rule current. If that changes the rule and nothing is pinned, the old rule is pinned. Esc closes the list or cancels the search, and changes nothing. The main screen's keys do nothing meanwhile.
 - A search takes under 2 seconds on the made-up month, and under 20 on 90 days of 15-second readings. It shows its progress, and Esc cancels it within a second.

@@ -76,7 +76,7 @@ The quietest rule that detects something comes first. Each later row detects mor
 
 **`f` needs several incidents and long quiet stretches.** Time firing only breaks ties, and a rule that pages once and keeps firing can have no noise. So on a few hours around one incident, a rule that hardly stops firing often comes first. Look at its time firing before you choose it.
 
-↑ ↓ move, and Enter makes that rule current. If that changes your rule and nothing is pinned, the old one is pinned for comparison. Esc closes the list or cancels the search, and changes nothing. If the list says that better rules may lie beyond, move the threshold that way or make the step coarser, and press `f` again.
+↑ ↓ move, and Enter makes that rule current. If that changes your rule and nothing is pinned, the old one is pinned for comparison. Esc closes the list or cancels the search, and changes nothing. The list says that better rules may lie beyond if a rule at the highest or lowest threshold tried has the same noise, detected and lag as a listed one, unless a listed rule detects every incident with no noise and no lag. Then make the step coarser or move the threshold, and press `f` again.
 
 **These rules are fitted to this recording.** Out of thousands, some will suit a few incidents by luck, and do worse on the next ones. So before you rely on a rule, save it, and try it on a recording that the search hasn't seen:
 
@@ -138,7 +138,8 @@ Three jobs are only tested, throughout:
 ### The search
 - A row's detected count, noise and total lag are exactly what its rule scores on the main screen, and choosing a row makes its rule current. The row's other columns come from that same score, but filling them in is only tested: already firing, needless pages, at night, repeats and time firing. So are the mean lag and the "now" row.
 - A search that finishes has tried every combination of its thresholds, windows and holds. That it finishes, that it picks the right ones to try, and that it keeps your direction, recovery and gap limit are only tested.
-- No rule that was tried beats a listed one, by being better in noise, detected or lag and no worse in the other two. The list is empty just when no rule detects anything. The order of the rows, breaking ties, leaving out gains of under a tenth and the warning that better rules may lie beyond are only tested.
+- No rule that was tried beats a listed one, by being better in noise, detected or lag and no worse in the other two. The list is empty just when no rule detects anything. The order of the rows, breaking ties and leaving out gains of under a tenth are only tested.
+- A search never finds that better rules may lie beyond if a listed rule detects every incident with no noise and no lag. Otherwise it does whenever a rule at the first or last threshold tried ties with a listed one. That it does so at no other time, and showing the note, are only tested.
 - A search and its list change your rule only when you press Enter, and never replace a pin. If you choose another rule and nothing is pinned, the old one is pinned. That the main screen's keys do nothing meanwhile is only tested.
 
 ### Saving

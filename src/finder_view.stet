@@ -62,9 +62,9 @@ fn show_list(app: App, findings: Findings) -> Size {
     ui.text("The recovery is {words.duration(app.rule().recovery)} in all of them.")
   }
 
-  if findings.reaches_edge() {
+  if findings.may_lie_beyond {
     ui.text(
-      "A listed rule is at the end of those thresholds, so better ones may lie beyond.",
+      "A rule at the edge is as good as a listed one, so better ones may lie beyond.",
       style: styles.doubtful,
     )
   }

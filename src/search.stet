@@ -155,7 +155,12 @@ fn Search.try_rule(self, rule: Rule, breaches: [Stretch], clearings: [Size]) -> 
 }
 
 // The rules that are worth choosing between, and where they were looked for.
-pub data Findings { rows: List<Candidate>, grid: Grid }
+pub data Findings {
+  rows: List<Candidate>,
+  grid: Grid,
+  // Whether there's reason to look for better rules outside the grid's thresholds.
+  may_lie_beyond: Bool,
+}
 
 spec fn holds_up_to(row: Candidate, other: Rule, study: Study, night: Night) -> Bool {
   if Trial.new(study, other, night) returns trial {
@@ -223,9 +228,9 @@ pub fn Search.findings(self) -> Findings {
   // The user isn't sent past a rule that can't be bettered. Otherwise, they're told to look further
   // unless no rule at the edge does as well as a listed one.
   claim if any row in result.rows { is_flawless(row.figures, @study.value) } {
-    not result.reaches_edge()
+    not result.may_lie_beyond
   } else {
-    result.reaches_edge()
+    result.may_lie_beyond
       or every row in result.rows { is_clear_of_edge(row, @grid, @study.value, @night) }
   }
 
@@ -262,10 +267,30 @@ pub fn Search.findings(self) -> Findings {
     prove any each in tried { each.rule == rule }
   }
 
-  Findings { rows, grid: @grid }
+  prove every row in rows {
+    every window in @grid.windows {
+      every threshold in @grid.thresholds {
+        every hold in @grid.holds {
+          any each in tried { each.rule == Rule { ..row.rule, window, threshold, hold } }
+        }
+      }
+    }
+  } by {
+    prove Rule { ..@start, window, threshold, hold } == Rule { ..row.rule, window, threshold, hold }
+  }
+
+  Findings { rows, grid: @grid, may_lie_beyond: may_lie_beyond(rows, tried, @grid, @study.value) }
 }
 
-// Says whether a listed rule has the lowest or the highest threshold that was tried.
-pub fn Findings.reaches_edge(self) -> Bool {
-  @rows.any(row => [@grid.thresholds.first(), @grid.thresholds.last()].has(row.rule.threshold))
+fn may_lie_beyond(rows: [Candidate], tried: [Candidate], grid: Grid, study: Study) -> Bool {
+  claim result
+    == (not (any row in rows { is_flawless(row.figures, study) }) and any each in tried {
+      is_at_edge(each.rule.threshold, grid) and any row in rows { ties(each.figures, row.figures) }
+    })
+
+  if rows.any(row => row.merit() == (0, -study.incidents.size, 0)) { return false }
+
+  // Ties go to the threshold that's nearest the middle, so a rule at the edge is seldom listed.
+  edges = [grid.thresholds.first(), grid.thresholds.last()]
+  tried.any(each => edges.has(each.rule.threshold) and rows.any(row => row.merit() == each.merit()))
 }

@@ -55,12 +55,21 @@ test "the made-up month is searched in many steps, and its rows score as they sa
   for row in rows { expect row == replayed(study, row.rule) }
 }
 
-test "it notices a listed rule at either end of the thresholds" {
-  // Only thresholds from 1 to 8 tell the incident from the rest.
-  (threshold, best, reaches_edge) =
-    each((38, 8, true), (37, 8, false), (-29, 1, true), (-28, 1, false))
-  study = study_of("1 ".repeat(130) + "9 1", [(130, 131)])
+test "it notices a tie at either end of the thresholds, unless the listed rule is flawless" {
+  // Only thresholds from 1 to 8 tell the first incident from the rest. The second has no readings.
+  (threshold, best, is_tied) = each(
+    (38, 8, true),
+    (37, 8, true),
+    (31, 8, true),
+    (30, 8, false),
+    (-29, 1, true),
+    (-28, 1, true),
+    (-22, 1, true),
+    (-21, 1, false),
+  )
+  incidents = [(130, 131), (200, 201)].first_items(each(1, 2))
+  study = study_of("1 ".repeat(130) + "9 1", incidents)
   findings = finished(study, Rule { ..above_five, threshold: Value(threshold) }, 1).findings()
   expect findings.rows.map(row => row.rule.threshold) == [Value(best)]
-  expect findings.reaches_edge() == reaches_edge
+  expect findings.may_lie_beyond == (is_tied and incidents.size == 2)
 }

@@ -6,7 +6,7 @@ import ./series { Value }
 pub data Candidate { rule: Rule, figures: Figures }
 
 // Lags are only compared between rules that detect as many, so their totals stand for their means.
-fn Candidate.merit(self) -> (Int, Int, i128) {
+pub fn Candidate.merit(self) -> (Int, Int, i128) {
   (@figures.noise(), -@figures.detected, @figures.total_lag_micros)
 }
 
