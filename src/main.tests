@@ -408,3 +408,23 @@ test "hourly readings have both of the hours that came twice" {
   screen = screen_after("t30\r")
   expect screen.contains("0s late") and screen.contains("Time firing 20.0%")
 }
+
+test "a miss during which no reading arrived has no data, however short it is" {
+  run_as_written()
+  (last, from, until, outcome, reason) = each(
+    (10, "13:30", "14:30", "missed, no data", "missed, as there are no readings at all"),
+    (10, "12:10:10", "12:10:50", "missed, no data", "missed, as there are no readings at all"),
+    (10, "13:29", "14:30", "missed ░", "missed, as it only reached 10 (has a gap)"),
+    (50, "13:30", "14:30", "already firing ░", "already firing, from 1m before (has a gap)"),
+  )
+
+  // The host is silent after its reading at 13:29, until 14:30.
+  Fs.files["load.csv"] = concat([
+    rows(noon, 89, 60, 10),
+    rows(noon + 89 * 60, 1, 0, last),
+    rows(noon + 9000, 30, 60, 10),
+  ])
+  Fs.files["incidents.csv"] = copy "2026-06-01 {from},2026-06-01 {until},Dead host".bytes
+  screen = screen_after("t30\ri")
+  expect screen.contains("Dead host {outcome} already firing") and screen.contains(": {reason} now")
+}
