@@ -1,10 +1,12 @@
 // A Session runs the view with no terminal.
 import system { FakeDisk }
-import ./helpers { afternoon_of, app_of, study_of }
+import ./helpers { above_five, afternoon_of, app_of, minute, study_of }
 import ./night { usual_night }
+import ./replay { Span }
 import ./rule
 import ./rule_file
-import ./study { Trial }
+import ./study { Study, Trial }
+import ./verdict { Incident }
 
 with Fs, Disk = FakeDisk.new()
 
@@ -319,4 +321,42 @@ test "a long rule doesn't push its recovery off the screen" {
   screen = screen_after(edit app, "ps")
   sentence = "page when the 1h30m average is above 1260000000 for 2h, recovery 2h"
   expect shows(screen, "pinned: {sentence}") and shows(screen, "Saved to rule.json: {sentence}")
+}
+
+table Row | text: Str {
+  healthy | "1"
+  high    | "9"
+  absent  | "_"
+}
+
+type Quarters = Int where 1 <= it <= 24
+
+test "an incident has no data just when it's missed and no reading arrived during it" (
+  later: List<Row>,
+  start: Quarters,
+  length: Quarters,
+  gap_after: Quarters,
+  has_hold: Bool,
+) {
+  // These count quarters of a minute, so an incident may begin or end between two readings.
+  rows = [Row.healthy] + later.first_items(12)
+  (from, until) = (start - 2, start - 2 + length)
+  span = Span { from: minute(0) + 15s * from, until: minute(0) + 15s * until }
+  study = Study {
+    ..study_of(rows.map(row => row.text).join(" "), []),
+    incidents: [Incident { span, name: "Outage" }],
+  }
+
+  hold = if has_hold { 2m } else { 0s }
+  var app =
+    App.new(study, rule.Rule { ..above_five, hold, gap_after: 15s * gap_after }, 1, usual_night)
+  screen = screen_after(edit app, "i")
+  var has_arrival = false
+  for i, row in rows {
+    if row is not :absent and from <= 4 * i < until { has_arrival = true }
+  }
+
+  has_no_data = shows(screen, "Missed 1") and not has_arrival
+  expect shows(screen, "Outage missed, no data") == has_no_data
+  expect shows(screen, "no data") == has_no_data and shows(screen, "no readings") == has_no_data
 }
