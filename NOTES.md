@@ -26,7 +26,8 @@ None.
 - A gap pauses a recovery. None of a silence over the gap limit counts toward it. Nor does the time from an empty row to the next reading, even within the limit, where the hold would run on.
 - The recovery starts at 0s, and steps through the same lengths as the hold. It's pinned, swapped and saved with the rule, as `recovery_seconds`. A saved rule without that opens with 0s, and a negative one is refused.
 - The recovery is shown at the top, after the hold. A rule that's put into words gives its recovery, and so does the list of best rules, unless it's 0s. The top line, the pinned rule's line and a notice take another row if they need it, so that the recovery isn't cut off.
-- A gap earns no credit. An incident that lies wholly in one is missed, and marked "no data". Where rows are simply absent, the gap only starts at the gap limit, and until then the last reading's state stands.
+- A gap earns no credit. An incident that lies wholly in one is missed. Where rows are simply absent, the gap only starts at the gap limit, and until then the last reading's state stands.
+- A missed incident during which no reading arrived is "missed, no data", however short it is, and is explained as having no readings. One that an earlier reading's alert caught is still "already firing".
 - An incident whose alert was already firing is caught, but it's flagged, counted on a line of its own, and has no delay.
 - An average that equals the threshold is healthy.
 - The window ends at the latest reading, and leaves out one that's exactly a window old. At the start, or after a gap, it averages however few readings it has.
@@ -36,7 +37,7 @@ None.
 - A page whose alert runs on into an incident isn't needless, however early it came. "Time firing" exposes a rule that abuses this. It's a share of the time that has data.
 - A repeat page is one whose alert fired during an incident that an earlier page had caught. It isn't counted as needless, and it's a catch instead if it was the first for another incident.
 - A needless page counts as at night by when it was sent, and not by how long it fired.
-- An outcome is followed by ░ if part of its incident has no data. Time before and after the recording is a gap, whatever the gap limit. The recording ends one usual interval after its last row.
+- Any other outcome than "missed, no data" is followed by ░ if part of its incident has no data. Time before and after the recording is a gap, whatever the gap limit. The recording ends one usual interval after its last row.
 - Where pages share a column of the chart, a needless one at night shows first, then a needless one, a catch and a repeat.
 - Where incidents share a column, a miss shows first, then one that was already firing. A number is left out if it has no room.
 - The first threshold and its step are suggested from the whole file. They and a guessed gap limit are then plain settings, and the gap limit is saved with the rule, as are the night hours. `--gap` and `--night` override a saved rule's.

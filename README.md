@@ -130,6 +130,7 @@ Three jobs are only tested, throughout:
 ### The score
 - An incident is caught just when the alert was firing during it.
 - It's flagged "already firing" just when that alert paged before it began. Otherwise its delay is the time until the first page during it.
+- It's found to have no data just when it was missed and no reading arrived during it. Showing that, as "missed, no data" and in the reason for the miss, is only tested.
 - Every page is counted. It's a catch if its alert was the first to fire during some incident, needless if it fired during none, and otherwise a repeat.
 - A page is at night just when its local time is in your night hours. Finding that local time is only tested.
 - Each count in the totals is right, as are the time firing and the time with data. "Caught" includes incidents that were already firing. "Worst delay" is the longest delay, so it leaves out those and the missed ones.

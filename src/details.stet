@@ -27,13 +27,12 @@ fn overview(app: App) -> Text {
 }
 
 fn explain(trial: Trial, outcome: Outcome, incident: Span) -> Text {
-  samples = trial.replay.during(incident)
-  if samples.is_empty() { return "missed, as there are no readings at all" }
+  if outcome.lacks_data(trial.replay, incident) { return "missed, as there are no readings at all" }
 
   reason = match outcome {
     :caught(delay) => "paged {words.rough_duration(delay)} after it began"
     :already_firing(lead) => "already firing, from {words.rough_duration(lead)} before"
-    :missed => "missed, as {why_missed(trial.rule, samples)}"
+    :missed => "missed, as {why_missed(trial.rule, trial.replay.during(incident))}"
   }
 
   if trial.replay.has_gap(incident) { "{reason} (has a gap)" } else { reason }

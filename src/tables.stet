@@ -4,7 +4,7 @@ import ./app { App }
 import ./score { Score }
 import ./study { Trial }
 import ./styles
-import ./verdict { Incident }
+import ./verdict { Incident, Outcome }
 import ./words
 
 const total_title_width = 17
@@ -117,15 +117,15 @@ fn draw_incidents(edit frame: Frame, app: App, left: Int) {
     frame.put(column, 0, title, styles.quiet)
     for i in first..end {
       outcome = trial.score.outcomes[i]
-      text = words.outcome_words(outcome) + gap_note(trial.value, app.study.incidents[i])
+      text = words.outcome_words(outcome) + gap_note(trial.value, outcome, app.study.incidents[i])
       frame.put(column, i - first + 1, text, styles.of_outcome(outcome))
     }
   }
 }
 
 // An outcome is less certain if readings are missing, so it says so.
-fn gap_note(trial: Trial, incident: Incident) -> Str {
-  if trial.replay.during(incident.span).is_empty() { return ", no data" }
+fn gap_note(trial: Trial, outcome: Outcome, incident: Incident) -> Str {
+  if outcome.lacks_data(trial.replay, incident.span) { return ", no data" }
   if trial.replay.has_gap(incident.span) { " ░" } else { "" }
 }
 

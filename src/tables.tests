@@ -24,7 +24,7 @@ test "each total is drawn beside its title, under its own rule" {
     ▲ Caught             2/9    3/9  1 Outage 11   0s late          already firing
        already firing      0      1  2 Outage 13   3m late          2m late
       Missed               7      6  3 Outage 22   missed           1m late
-      Worst delay         3m     2m  4 Outage 25   missed ░         missed ░
+      Worst delay         3m     2m  4 Outage 25   missed, no data  missed, no data
     ! Needless pages       0      7  5 Outage 26   missed, no data  missed, no data
     ☾  at night            0      5  6 Outage 27   missed, no data  missed, no data
     △ Repeat pages         0      2  7 Outage 30   missed           missed

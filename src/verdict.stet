@@ -23,6 +23,17 @@ pub fn Outcome.paged_at(self, incident: Span) -> Moment? {
   }
 }
 
+// Says whether the incident was missed with no reading to judge. One from before it may still have
+// been current, but that says nothing about the incident.
+pub fn Outcome.lacks_data(self, replay: Replay, incident: Span) -> Bool {
+  claim result
+    == (self is :missed and every sample in replay.samples { not incident.has(sample.span.from) })
+
+  next = replay.samples.partition_point(sample => sample.span.from < incident.from)
+  has_reading = replay.samples.get(next) is some(sample) and sample.span.from < incident.until
+  self is :missed and not has_reading
+}
+
 // Says whether the alert that paged at this time was firing during the incident.
 pub spec fn fired_during(replay: Replay, paged_at: Moment, incident: Span) -> Bool {
   any sample in replay.samples {

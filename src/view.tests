@@ -130,10 +130,15 @@ test "a long list scrolls to the incident that was jumped to" {
 }
 
 test "a list that has scrolled still says which incidents have no data" {
-  var app = app_of("1 ".repeat(28) + "_ _", List.filled_by(30, i => (i, i + 1)))
+  var app = app_of("1 ".repeat(28) + "_ _", List.filled_by(30, i => (i, i + 2)))
   expect shows(
     screen_after(edit app, "M"),
-    each("Outage 27 missed △", "Outage 28 missed ░", "Outage 29 missed, no data"),
+    each(
+      "Outage 26 missed ☾",
+      "Outage 27 missed ░",
+      "Outage 28 missed, no data",
+      "Outage 29 missed, no data",
+    ),
   )
 }
 
