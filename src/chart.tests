@@ -1,4 +1,6 @@
-import ./helpers { app_of, minute, minutes }
+import ./helpers { above_five, app_of, minute, minutes, study_of }
+import ./night { usual_night }
+import ./rule { Rule }
 import ./steps { Way }
 
 fn chart_of(app: App, columns: Int, rows: Int = 6) -> Frame {
@@ -202,4 +204,33 @@ test "however incidents crowd, each miss shows, and each number is on its own in
 
     column += word.size + 1
   }
+}
+
+// Returns the labels on the value axis, from the top, each with its color.
+fn axis_labels(app: App) -> List<(Text, tui.Color)> {
+  frame = chart_of(app, 71, 14)
+  lines = frame.text().lines()
+  gaps_row = lines.find_where(line => line.contains("gaps")) else panic("there's a lane of gaps")
+  width = lines[gaps_row].cut_text("gaps").0.size + "gaps _".size
+  var labels = List<(Text, tui.Color)>()
+  for row in 1..gaps_row {
+    label = lines[row].first_bytes(width).trim()
+    if not label.is_empty() { labels.push((label, frame.runs()[row][0].style.color)) }
+  }
+
+  labels
+}
+
+fn app_at(threshold: Value, values: Str) -> App {
+  App.new(study_of(values, []), Rule { ..above_five, threshold }, 1, usual_night)
+}
+
+test "the ends of the axis get as many digits as it takes to tell them apart" {
+  rising = List.filled_by(60, i => "{1_251_000_000 + 100_000 * i}").join(" ")
+  expect axis_labels(app_at(1_260_000_000, rising)).map(label => label.0) == ["1.26G", "1.25G"]
+}
+
+test "a label that's too long is rounded, and not cut off" {
+  expect axis_labels(app_at(123.456789, "-2540000000")).map(label => label.0)
+    == ["123.4568", "-2.5G"]
 }
