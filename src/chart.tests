@@ -234,3 +234,52 @@ test "a label that's too long is rounded, and not cut off" {
   expect axis_labels(app_at(123.456789, "-2540000000")).map(label => label.0)
     == ["123.4568", "-2.5G"]
 }
+
+// Returns what a label says, and what its last digit is worth, in millionths.
+fn read_label(label: Str) -> (i128, i128) {
+  var unit = i128(1_000_000)
+  for (letter, size) in [("M", 1_000_000), ("G", 1_000_000_000), ("T", 1_000_000_000_000)] {
+    if label.ends_with(letter) { unit *= size }
+  }
+
+  digits = label.trim_chars(ascii_set("MGT"))
+  for _ in 0..(digits.cut('.').1 else "").size { unit /= 10 }
+  (unit * (digits.replace(".", "").to_int() else panic("{label} isn't a number")), unit)
+}
+
+type Power = Int where 0 <= it <= 18
+type Digits = Int where -999 <= it <= 999
+
+test "each label is right to its last digit, and says more than the one below it" (
+  anywhere: Value,
+  round: (Digits, Power),
+  offsets: [(Digits, Power); 4],
+) {
+  // The values may differ in any place, down to the last.
+  base = each(i128(anywhere.units), i128(round.0) * 10.pow(round.1))
+  [first, second, pinned, threshold] = offsets.map(((digits, power)) => {
+    units = Int.of(base + i128(digits) * 10.pow(power)) else anywhere.units
+    Value.units(units)
+  }) else panic("there are four")
+
+  var app = app_at(pinned, "{first} {second}")
+  app.pin()
+  app.typed = "{threshold}"
+  app.enter_threshold()
+  labels = axis_labels(app)
+  values = [first, second, pinned, threshold].sorted()
+  expect labels.size >= if values[0] == values[3] { 1 } else { 2 }
+  for i, (label, color) in labels {
+    value = if color == styles.setting.color {
+      threshold
+    } else if color == styles.pinned.color {
+      pinned
+    } else {
+      values[if i == 0 { 3 } else { 0 }]
+    }
+
+    (said, unit) = read_label(label)
+    expect (said - value.units).abs() * 2 <= unit
+    expect i == 0 or said < read_label(labels[i - 1].0).0
+  }
+}
