@@ -38,6 +38,7 @@ None.
 - A repeat page is one whose alert fired during an incident that an earlier page had caught. It isn't counted as needless, and it's a catch instead if it was the first for another incident.
 - A needless page counts as at night by when it was sent, and not by how long it fired.
 - Any other outcome than "missed, no data" is followed by ░ if part of its incident has no data. Time before and after the recording is a gap, whatever the gap limit. The recording ends one usual interval after its last row.
+- Different values never share a label on the value axis, and a higher label always says more. Each is rounded to the last digit that it shows. Labels fit in eight columns, with M, G or T for long ones, and get more digits as they need them, for which the chart moves over.
 - Where pages share a column of the chart, a needless one at night shows first, then a needless one, a catch and a repeat.
 - Where incidents share a column, a miss shows first, then one that was already firing. A number is left out if it has no room.
 - The first threshold and its step are suggested from the whole file. They and a guessed gap limit are then plain settings, and the gap limit is saved with the rule, as are the night hours. `--gap` and `--night` override a saved rule's.

@@ -148,7 +148,7 @@ Three jobs are only tested, throughout:
 - A file is replaced only straight after you press `y`, and nothing but saving changes a file. That you're asked first, and that it won't save over an input, are only tested.
 
 ## What else is tested
-Scoring is compared with two slow models, which both vary the recovery. One has a reading each minute. The other has uneven readings and empty rows, and varies the gap limit, the night and the zone, and it checks repeats and every total. The chart's lanes of incidents, gaps and pages are checked column by column, after random zooming and panning.
+Scoring is compared with two slow models, which both vary the recovery. One has a reading each minute. The other has uneven readings and empty rows, and varies the gap limit, the night and the zone, and it checks repeats and every total. The chart's lanes of incidents, gaps and pages are checked column by column, after random zooming and panning. The value axis's labels are read back on random values, to check that they differ and that each is right to its last digit. Files around a change of the clocks are read with and without repeated and empty rows.
 
 A test tunes a month of one-second readings, or 2.6 million. At that size a key takes about a third of a second, and it needs about 500 MB.
 

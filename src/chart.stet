@@ -2,6 +2,7 @@
 // and the times. A column can cover hours, so a lane marks it if anything at all happens in it.
 import extra/tui { Frame, Style }
 import ./app { App }
+import ./axis
 import ./plot { Column, Range, Scale }
 import ./replay { Span }
 import ./score { Page, Score }
@@ -10,8 +11,8 @@ import ./styles
 import ./verdict { Outcome }
 import ./words
 
-// The room for the labels on the left.
-const margin = 9
+// The room for the labels on the left, unless the values need more.
+const usual_margin = axis.usual_width + 1
 
 // The room for each label on the time axis.
 const tick_width = 14
@@ -19,7 +20,7 @@ const tick_width = 14
 const tick_units =
   words.durations("1s 5s 15s 1m 5m 15m 30m 1h 2h 3h 6h 12h 1d 2d 4d 7d 14d 30d 90d 365d")
 
-pub fn draw(edit frame: Frame, app: App) {
+pub fn draw(edit frame: Frame, app: App, margin: Size = usual_margin) {
   (width, plot_rows) = (frame.columns - margin, frame.rows - 3 - app.trials().size)
   if width < 1 or plot_rows < 1 {
     return frame.put(0, 0, "The chart needs a larger window.", styles.doubtful)
@@ -27,11 +28,21 @@ pub fn draw(edit frame: Frame, app: App) {
 
   slots = List.filled_by(width, i => app.view.part(i, width))
   columns = plot.columns_across(app.current.replay, app.view, width)
-  draw_incidents(edit frame, app, slots)
-  draw_plot(edit frame, app, slots, columns, plot_rows)
-  draw_gaps(edit frame, plot_rows + 1, columns)
+  scale = scale_for(app, columns, plot_rows)
+  labels = value_labels(app, scale)
+  needed = (labels.map(label => label.text.size).max() else 0) + 1
+  if needed > margin { return draw(edit frame, app, needed) }
+
+  draw_incidents(edit frame, margin, app, slots)
+  draw_plot(edit frame, margin, app, slots, columns, scale)
+  for label in labels {
+    put_label(edit frame, margin, 1 + label.row, label.text, label.style)
+  }
+
+  draw_gaps(edit frame, margin, plot_rows + 1, columns)
   draw_pages(
     edit frame,
+    margin,
     plot_rows + 2,
     "pages",
     app.current.score,
@@ -41,6 +52,7 @@ pub fn draw(edit frame: Frame, app: App) {
   if app.pinned is some(other) {
     draw_pages(
       edit frame,
+      margin,
       plot_rows + 3,
       "pinned",
       other.score,
@@ -49,10 +61,10 @@ pub fn draw(edit frame: Frame, app: App) {
     )
   }
 
-  draw_times(edit frame, frame.rows - 1, app, slots)
+  draw_times(edit frame, margin, frame.rows - 1, app, slots)
 }
 
-fn put_label(edit frame: Frame, row: Int, text: Str, style: Style = styles.quiet) {
+fn put_label(edit frame: Frame, margin: Size, row: Int, text: Str, style: Style = styles.quiet) {
   frame.put(0, row, " ".repeat(margin), style)
   frame.put(margin - 1 - tui.display_width(text), row, text, style)
 }
@@ -73,8 +85,8 @@ fn incident_in(app: App, slot: Span) -> Size? {
   here.max_by(i => (severity(app.current.score.outcomes[i]), -i))
 }
 
-fn draw_incidents(edit frame: Frame, app: App, slots: [Span]) {
-  put_label(edit frame, 0, "incident")
+fn draw_incidents(edit frame: Frame, margin: Size, app: App, slots: [Span]) {
+  put_label(edit frame, margin, 0, "incident")
   owners = slots.map(slot => incident_in(app, slot))
   var end = 0, free_from = 0
   for run in owners.chunks_by(owner => owner) {
@@ -94,23 +106,52 @@ fn draw_incidents(edit frame: Frame, app: App, slots: [Span]) {
   }
 }
 
-fn draw_plot(edit frame: Frame, app: App, slots: [Span], columns: [Column], rows: Size) {
-  threshold = app.rule().threshold
-
-  // The current rule comes last, so that it's drawn on top.
-  var levels: List<(Value, Style)> = [(threshold, styles.setting)]
+// Returns each rule's threshold. The current one comes last, so that it's drawn on top.
+fn levels_of(app: App) -> List<(Value, Style)> {
+  var levels: List<(Value, Style)> = [(app.rule().threshold, styles.setting)]
   if app.pinned is some(other) { levels.insert(0, (other.rule.threshold, styles.pinned)) }
+  levels
+}
 
-  var range = Range.of(threshold)
+fn scale_for(app: App, columns: [Column], rows: Size) -> Scale {
+  var range = Range.of(app.rule().threshold)
   for column in columns { range = column.widen(range) }
-  for (level, _) in levels { range = range.including(level) }
-  scale = Scale { range, rows }
+  for (level, _) in levels_of(app) { range = range.including(level) }
+  Scale { range, rows }
+}
+
+data ValueLabel { row: Int, text: Text, style: Style }
+
+// Labels the scale's ends and the thresholds. Where some share a row, the last of them has it.
+fn value_labels(app: App, scale: Scale) -> List<ValueLabel> {
+  ends: List<(Value, Style)> = [(scale.range.low, styles.quiet), (scale.range.high, styles.quiet)]
+  var by_row = Map<Int, (Value, Style)>()
+  for (value, style) in ends + levels_of(app) { by_row[scale.row(value)] = (value, style) }
+
+  shown = by_row.values().sorted_by(((value, _)) => scale.row(value))
+  texts = axis.labels(shown.map(((value, _)) => value))
+  List.filled_by(shown.size, i => ValueLabel {
+    row: scale.row(shown[i].0),
+    text: texts[i],
+    style: shown[i].1,
+  })
+}
+
+fn draw_plot(
+  edit frame: Frame,
+  margin: Size,
+  app: App,
+  slots: [Span],
+  columns: [Column],
+  scale: Scale,
+) {
+  levels = levels_of(app)
   for i, column in columns {
     is_shaded = app.study.incidents.any(incident => incident.span.overlaps(slots[i]))
     background: tui.Color = if is_shaded { styles.shade } else { :usual }
     filler = if column.is_empty() { "░" } else { " " }
     x = margin + i
-    for row in 1..=rows {
+    for row in 1..=scale.rows {
       frame.put(x, row, filler, Style { ..styles.reading, background })
     }
 
@@ -120,18 +161,10 @@ fn draw_plot(edit frame: Frame, app: App, slots: [Span], columns: [Column], rows
 
     column.draw(edit frame, (x, 1), scale, background)
   }
-
-  put_value(edit frame, scale, range.low, styles.quiet)
-  put_value(edit frame, scale, range.high, styles.quiet)
-  for (level, style) in levels { put_value(edit frame, scale, level, style) }
 }
 
-fn put_value(edit frame: Frame, scale: Scale, value: Value, style: Style) {
-  put_label(edit frame, 1 + scale.row(value), words.short_number(value), style)
-}
-
-fn draw_gaps(edit frame: Frame, row: Int, columns: [Column]) {
-  put_label(edit frame, row, "gaps ░")
+fn draw_gaps(edit frame: Frame, margin: Size, row: Int, columns: [Column]) {
+  put_label(edit frame, margin, row, "gaps ░")
   for i, column in columns {
     (mark, style) = if column.has_gap { ("░", styles.doubtful) } else { ("─", styles.quiet) }
 
@@ -157,13 +190,14 @@ fn mark_of(page: Page) -> PageMark {
 
 fn draw_pages(
   edit frame: Frame,
+  margin: Size,
   row: Int,
   label: Str,
   score: Score,
   slots: [Span],
   is_firing: fn(Size) -> Bool,
 ) {
-  put_label(edit frame, row, label)
+  put_label(edit frame, margin, row, label)
   for column, slot in slots {
     if score.pages_during(slot).max_by(page => Int(mark_of(page))) is some(page) {
       frame.put(margin + column, row, mark_of(page).symbol, mark_of(page).style)
@@ -173,9 +207,9 @@ fn draw_pages(
   }
 }
 
-fn draw_times(edit frame: Frame, row: Int, app: App, slots: [Span]) {
+fn draw_times(edit frame: Frame, margin: Size, row: Int, app: App, slots: [Span]) {
   local = app.study.local
-  put_label(edit frame, row, tui.truncate(local.format("%Z", app.view.from), margin - 1))
+  put_label(edit frame, margin, row, tui.truncate(local.format("%Z", app.view.from), margin - 1))
   room = slots[0].length() * tick_width
   unit = tick_units.first_where(each => each >= room) else room
   pattern = if unit >= 720h {

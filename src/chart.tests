@@ -4,7 +4,7 @@ import ./rule { Rule }
 import ./steps { Way }
 
 fn chart_of(app: App, columns: Int, rows: Int = 6) -> Frame {
-  var frame = Frame.new((margin + columns, rows))
+  var frame = Frame.new((usual_margin + columns, rows))
   draw(edit frame, app)
   frame
 }
@@ -12,7 +12,7 @@ fn chart_of(app: App, columns: Int, rows: Int = 6) -> Frame {
 // Returns one row, without its label.
 fn lane(frame: Frame, row: Int) -> Text {
   letters = frame.text().lines()[row].char_list()
-  letters[min(margin, letters.size)..].map(letter => "{letter}").join("").trim_end()
+  letters[min(usual_margin, letters.size)..].map(letter => "{letter}").join("").trim_end()
 }
 
 test "incidents, gaps and pages line up with the readings" {
@@ -77,7 +77,7 @@ fn columns_touching(spans: [Span], view: Span, width: Size) -> List<Bool> {
 fn columns_marked(frame: Frame, row: Int, marks: Str) -> List<Bool> {
   cells = lane(frame, row).char_list()
   List.filled_by(
-    frame.columns - margin,
+    frame.columns - usual_margin,
     i => cells.get(i) is some(cell) and marks.contains("{cell}"),
   )
 }
@@ -190,7 +190,7 @@ test "however incidents crowd, each miss shows, and each number is on its own in
   for i, outcome in app.current.score.outcomes {
     for column in 0..width {
       if outcome is :missed and places[i][column] {
-        expect colors[margin + column] == styles.bad.color
+        expect colors[usual_margin + column] == styles.bad.color
       }
     }
   }
@@ -233,6 +233,19 @@ test "the ends of the axis get as many digits as it takes to tell them apart" {
 test "a label that's too long is rounded, and not cut off" {
   expect axis_labels(app_at(123.456789, "-2540000000")).map(label => label.0)
     == ["123.4568", "-2.5G"]
+}
+
+test "the chart moves over for labels that need more room" {
+  app = app_at(1_251_000_000, "1251000000 1251000002 _ 1251000000")
+  expect chart_of(app, 6).text() == """
+      incident
+    1251000002  ⡏⠁
+    1251000000 ⣀⡇⣀⣀
+        gaps ░ ──░─
+         pages  ☾━
+           UTC
+    """
+  expect chart_of(app, 2).text().starts_with("The chart")
 }
 
 // Returns what a label says, and what its last digit is worth, in millionths.

@@ -8,17 +8,6 @@ import ./verdict { Outcome }
 
 pub fn number(value: Value) -> Text { value.text().without_trailing_zeros() }
 
-// Fits in eight columns, for an axis.
-pub fn short_number(value: Value) -> Text {
-  exact = number(value)
-  if exact.size <= 8 { return exact }
-  for (size, letter) in [(1e12, "T"), (1e9, "G"), (1e6, "M")] {
-    if F64(value).abs() >= size { return (F64(value) / size).to_fixed(1) + letter }
-  }
-
-  exact[..8].trim_suffix(".")
-}
-
 pub fn local_time(at: Moment, local: Zone) -> Text { local.format("%b %d %H:%M", at) }
 
 // Reads a list such as "5m 1h", for a constant.
@@ -84,4 +73,3 @@ pub fn outcome_words(outcome: Outcome) -> Text {
 expect duration(0s) == "0s" and duration(90m) == "1h30m" and duration(49h + 1500ms) == "2d1h1.5s"
 expect rough_duration(1h + 61s) == "1h1m" and rough_duration(61500ms) == "1m1s"
 expect rough_duration(250ms) == "250ms" and rough_duration(25h + 59m) == "1d1h"
-expect short_number(123.456789) == "123.4567" and short_number(-2_540_000_000) == "-2.5G"
