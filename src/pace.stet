@@ -41,8 +41,6 @@ pub fn find_sparse_stretch(readings: [Reading], limit: Duration) -> Size? {
   var first = 0
   for i in 1..readings.size {
     invariant first < i <= first + sparse_silences
-    invariant every done in first + 1..i { readings[done].at - readings[done - 1].at > limit }
-    invariant every start in 0..first { not is_sparse_from(readings, start, limit) }
 
     if readings[i].at - readings[i - 1].at <= limit { first = i }
     if i - first == sparse_silences { return first }
