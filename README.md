@@ -150,6 +150,6 @@ Three jobs are only tested, throughout:
 ## What else is tested
 Scoring is compared with two slow models, which both vary the recovery. One has a reading each minute. The other has uneven readings and empty rows, and varies the gap limit, the night and the zone, and it checks repeats and every total. The chart's lanes of incidents, gaps and pages are checked column by column, after random zooming and panning. The value axis's labels are read back on random values, to check that they differ and that each is right to its last digit. Files around a change of the clocks are read with and without repeated and empty rows.
 
-A test tunes a month of one-second readings, or 2.6 million. At that size a key takes about a third of a second, and it needs about 500 MB.
+A test tunes a month of one-second readings, or 2.6 million. At that size a key takes about a third of a second, or twice that if the axis needs wider labels, and it needs about 500 MB.
 
 Another times the search, and how soon Esc cancels it. The made-up month takes under half a second. 90 days of noisy 15-second readings take about 4 seconds on four cores, or 13 on one, with or without a recovery. By hand, the month of one-second readings took about 50 seconds on four cores, and Esc still answered in under half a second.
