@@ -1,41 +1,13 @@
 // The search, from its keys to its screens.
 import system { FakeDisk }
 import ./demo
-import ./helpers { afternoon_of }
+import ./helpers { afternoon_of, afternoon_with_highs, is_flapping_high, is_in_outage, outage }
 import ./night { usual_night }
 import ./rule_file
+import ./screen_helpers { Tuner, down, escape, shows, squeezed, up }
 import ./study { Study }
-import ./view
 
 with Fs, Disk = FakeDisk.new()
-
-const down = "\x1b[B"
-const escape = "\x1b"
-
-// A tuner on a screen of 80 by 24.
-type Tuner { app: App, session: ui.Session = ui.Session.new((80, 24)) }
-
-fn Tuner.screen(edit self) -> Text {
-  edit app = @app
-  frame = @session.render((edit provider) => with ui.View = edit provider {
-    view.show(edit app, "rule.json")
-  })
-
-  frame.text()
-}
-
-// Types the keys, waits for any search to finish, and returns the screen.
-fn Tuner.press(edit self, keys: Str) -> Text {
-  @session.send_keys(keys)
-  loop {
-    screen = @screen()
-    if @app.finder is not :searching(_) { return screen }
-    @session.advance(1ms)
-  }
-}
-
-fn squeezed(text: Str) -> Text { text.words().list().join(" ") }
-fn shows(screen: Str, phrase: Str) -> Bool { squeezed(screen).contains(phrase) }
 
 // Returns the table's rows: threshold, window, hold, detected, already firing, lag, noise,
 // needless, at night, repeats and time firing.
@@ -43,16 +15,9 @@ fn rows_of(screen: Str) -> List<Text> {
   screen.lines().filter(line => line.contains("%")).map(line => squeezed(line))
 }
 
-fn tuner_of(minutes: Int, incidents: [(Int, Int)], value_at: fn(Int) -> Int?) -> Tuner {
-  Tuner { app: afternoon_of(minutes, incidents, value_at) }
-}
-
-fn tuner_with_highs(is_high: fn(Int) -> Bool) -> Tuner {
-  tuner_of(120, [(90, 100)], minute => if is_high(minute) { 50 } else { 10 })
-}
-
+// There's a harmless spike at 12:20, and then the incident.
 fn usual_tuner() -> Tuner {
-  tuner_with_highs(minute => minute == 20 or 90 <= minute < 100)
+  Tuner(afternoon_with_highs(minute => minute == 20 or is_in_outage(minute)))
 }
 
 test "the list has the quietest rule, and then a quicker one" {
@@ -127,13 +92,13 @@ test "choosing the rule that I have pins nothing" {
 }
 
 test "repeats are noise, and a window can end them" {
-  var tuner = tuner_with_highs(minute => [90, 91, 92, 94, 95, 96, 98, 99].has(minute))
+  var tuner = Tuner(afternoon_with_highs(is_flapping_high))
   expect rows_of(tuner.press("f"))
     == ["now 30 off 0s 1/1 0 0s 2 0 0 2 6.7%", "> 29 2m 0s 1/1 0 0s 0 0 0 0 9.2%"]
 }
 
 test "every rule that's tried has the current recovery, and the list says so" {
-  var tuner = tuner_with_highs(minute => [90, 91, 92, 94, 95, 96, 98, 99].has(minute))
+  var tuner = Tuner(afternoon_with_highs(is_flapping_high))
   list = tuner.press("rf")
   expect shows(list, "The recovery is 1m")
   expect rows_of(list)
@@ -150,16 +115,16 @@ test "choosing another rule keeps the recovery, and r does nothing in the list" 
 }
 
 test "an early page has a lag too" {
-  var tuner = tuner_with_highs(minute => 87 <= minute < 100)
+  var tuner = Tuner(afternoon_with_highs(minute => 87 <= minute < 100))
   expect rows_of(tuner.press("f"))
     == ["now 30 off 0s 1/1 1 3m 0 0 0 0 10.8%", "> 30 off 3m 1/1 0 0s 0 0 0 0 8.3%"]
 }
 
 test "it keeps the direction, and a gap earns no credit" {
-  var tuner = tuner_of(120, [(50, 55), (90, 100)], minute => {
+  var tuner = Tuner(afternoon_of(120, [(50, 55), outage], minute => {
     if 45 <= minute < 60 { return none }
-    if minute == 20 or 90 <= minute < 100 { 10 } else { 50 }
-  })
+    if minute == 20 or is_in_outage(minute) { 10 } else { 50 }
+  }))
 
   screen = tuner.press("bf")
   expect shows(screen, "page below a threshold")
@@ -168,14 +133,15 @@ test "it keeps the direction, and a gap earns no credit" {
 }
 
 test "a rule that always fires detects an incident only within an hour of its page" {
-  var late = tuner_of(180, [(121, 130)], _ => 10), in_time = tuner_of(180, [(120, 130)], _ => 10)
+  var late = Tuner(afternoon_of(180, [(121, 130)], _ => 10))
+  var in_time = Tuner(afternoon_of(180, [(120, 130)], _ => 10))
   screen = late.press("f")
   expect shows(screen, "No rule detects an incident") and shows(screen, "Needless pages")
   expect rows_of(in_time.press("f"))[1..] == ["> 9 off 1h 1/1 1 1h 0 0 0 0 66.7%"]
 }
 
 test "it says so if there are no incidents" {
-  var tuner = tuner_of(180, [], _ => 10)
+  var tuner = Tuner(afternoon_of(180, [], _ => 10))
   screen = tuner.press("f")
   expect shows(screen, "There are no incidents") and shows(screen, "Needless pages")
 }
@@ -201,7 +167,7 @@ test "it says so too if a rule at the edge only ties with a listed one" {
 }
 
 test "it doesn't send me past a rule that can't be bettered, even one at the edge" {
-  var tuner = tuner_with_highs(minute => 90 <= minute < 100)
+  var tuner = Tuner(afternoon_with_highs(is_in_outage))
   screen = tuner.press("t79\rf")
   expect rows_of(screen)[1..] == ["> 49 off 0s 1/1 0 0s 0 0 0 0 8.3%"]
   expect not shows(screen, "beyond")
@@ -210,7 +176,7 @@ test "it doesn't send me past a rule that can't be bettered, even one at the edg
 // It starts from the rule and the step that the program suggests.
 fn opened(study: Study) -> Tuner {
   (rule, step) = study.first_guess()
-  Tuner { app: App.new(study, rule, step, usual_night) }
+  Tuner(App.new(study, rule, step, usual_night))
 }
 
 test "on a count that's nearly always 0, it says to look further until it finds a quiet rule" {
@@ -262,7 +228,13 @@ test "a search shows its progress, takes no other key, and can be canceled" {
 // never stops firing.
 fn tuner_with_long_list() -> Tuner {
   incidents = List.filled_by(25, i => (200 * i + 100, 200 * i + 101))
-  tuner_of(5000, incidents, minute => if minute % 100 == 0 { 60 - minute / 200 } else { 10 })
+  app = afternoon_of(5000, incidents, minute => if minute % 100 == 0 {
+    60 - minute / 200
+  } else {
+    10
+  })
+
+  Tuner(app)
 }
 
 test "a long list scrolls below the current rule" {
@@ -273,7 +245,7 @@ test "a long list scrolls below the current rule" {
   last = tuner.press(down.repeat(99))
   expect shows(last, "> 30 off 0s 25/25 0 0s 25 25 0 0 1.0%") and not shows(last, " 59 off")
   expect rows_of(last)[0] == rows_of(first)[0] and shows(last, "Rule 26 of 26")
-  expect shows(tuner.press("\x1b[A\r"), "above 36")
+  expect shows(tuner.press(up + "\r"), "above 36")
 }
 
 test "the scroll bar hides no figure, at any width" {
@@ -301,7 +273,7 @@ test "whatever is pressed, a search keeps the pin, and only Enter changes the ru
     _ = tuner.screen()
     if tuner.app.finder is :closed { continue }
 
-    key = ["\r", escape, down, "\x1b[A", "\x1b[6~", "u", "x", "p", "h", "\t", " "][choice % 11]
+    key = ["\r", escape, down, up, "\x1b[6~", "u", "x", "p", "h", "\t", " "][choice % 11]
     tuner.session.send_keys(key)
     _ = tuner.screen()
     expect key == "\r" or tuner.app.rule() == rule

@@ -48,23 +48,47 @@ pub fn app_of(values: Str, incidents: [(Int, Int)]) -> App {
   App.new(study_of(values, incidents), above_five, 1, usual_night)
 }
 
-// Minutes count from 12:00 on 2026-06-01.
-fn time_at(number: Int) -> Moment { Moment.from_seconds(1_780_315_200) + 1m * number }
+// 12:00 on 2026-06-01, in UTC and Unix seconds. An afternoon's minutes all count from here.
+pub const noon = 1_780_315_200
 
-// It starts at a threshold of 30, with a step of 1.
-pub fn afternoon_of(minutes: Int, incidents: [(Int, Int)], value_at: fn(Int) -> Int?) -> App {
+fn time_at(number: Int) -> Moment { Moment.from_seconds(noon) + 1m * number }
+
+// Writes a file of readings, with a row for each minute that has a value.
+pub fn afternoon_readings(minutes: Int, value_at: fn(Int) -> Int?) -> Text {
   var readings = ""
   for number in 0..minutes {
     if value_at(number) is some(value) { readings.add("{time_at(number)},{value}\n") }
   }
 
-  spans = incidents.map(((from, until)) => "{time_at(from)},{time_at(until)},Outage\n").join("")
+  readings
+}
+
+// Writes a file of incidents, which are all called Outage.
+pub fn afternoon_incidents(incidents: [(Int, Int)]) -> Text {
+  incidents.map(((from, until)) => "{time_at(from)},{time_at(until)},Outage\n").join("")
+}
+
+// It starts at a threshold of 30, with a step of 1.
+pub fn afternoon_of(minutes: Int, incidents: [(Int, Int)], value_at: fn(Int) -> Int?) -> App {
   local = Zone.new_utc()
   study = Study {
-    recording: input.parse_readings(readings, local),
-    incidents: input.parse_incidents(spans, local),
+    recording: input.parse_readings(afternoon_readings(minutes, value_at), local),
+    incidents: input.parse_incidents(afternoon_incidents(incidents), local),
     local,
   }
 
   App.new(study, Rule { ..study.first_guess().0, threshold: 30 }, 1, usual_night)
+}
+
+// The usual incident runs from 13:30 to 13:40.
+pub const outage: (Int, Int) = (90, 100)
+
+pub fn is_in_outage(number: Int) -> Bool { outage.0 <= number < outage.1 }
+
+// When it flaps, the readings dip at 13:33 and 13:37.
+pub fn is_flapping_high(number: Int) -> Bool { is_in_outage(number) and number is not 93 | 97 }
+
+// It has that incident, and readings until 13:59, which are 50 where they're high and otherwise 10.
+pub fn afternoon_with_highs(is_high: fn(Int) -> Bool) -> App {
+  afternoon_of(120, [outage], number => if is_high(number) { 50 } else { 10 })
 }

@@ -1,42 +1,18 @@
-// A Session runs the view with no terminal.
+// The main screen, from its keys to what it shows.
 import system { FakeDisk }
-import ./helpers { above_five, afternoon_of, app_of, minute, study_of }
+import ./helpers {
+  above_five, afternoon_of, afternoon_with_highs, app_of, is_flapping_high, is_in_outage, minute,
+  outage, study_of,
+}
 import ./night { usual_night }
 import ./replay { Span }
 import ./rule
 import ./rule_file
+import ./screen_helpers { Tuner, down, escape, gaps_shown, left, right, shows, up }
 import ./study { Study, Trial }
 import ./verdict { Incident }
 
 with Fs, Disk = FakeDisk.new()
-
-const up = "\x1b[A"
-const down = "\x1b[B"
-const right = "\x1b[C"
-const left = "\x1b[D"
-
-// Returns the text on the screen after these keys are typed.
-fn screen_after(edit app: App, keys: Str, size: (Int, Int) = (80, 24)) -> Text {
-  var session = ui.Session.new(size)
-  session.send_keys(keys)
-  frame =
-    session.render((edit provider) => with ui.View = edit provider { show(edit app, "rule.json") })
-  frame.text()
-}
-
-// Looks for a phrase, however widely its words are spaced.
-fn shows(screen: Str, phrase: Str) -> Bool { screen.words().list().join(" ").contains(phrase) }
-
-// Returns the columns that are marked in the lane of gaps.
-fn gaps_shown(screen: Str) -> List<Int> {
-  (_, rest) = screen.cut_text("gaps ░ ")
-  var marked = List<Int>()
-  for column, cell in (rest else panic("there's no lane of gaps")).cut('\n').0.char_list() {
-    if cell == '░' { marked.push(column) }
-  }
-
-  marked
-}
 
 // There's a harmless spike, a long incident, a mild one, and one with no readings.
 fn small_app() -> App {
@@ -44,9 +20,9 @@ fn small_app() -> App {
 }
 
 test "the screen has the rule, the totals and each incident's outcome" {
-  var app = small_app()
+  var tuner = Tuner(small_app())
   expect shows(
-    screen_after(edit app, ""),
+    tuner.press(""),
     each(
       "load above 5",
       "Caught 1/3",
@@ -61,7 +37,7 @@ test "the screen has the rule, the totals and each incident's outcome" {
 }
 
 test "each key changes the rule, and the score follows" {
-  var app = small_app()
+  var tuner = Tuner(small_app())
   (keys, phrase) = each(
     (down, "Outage 8 0s late"),
     (up.repeat(4), "Caught 0/3"),
@@ -77,11 +53,11 @@ test "each key changes the rule, and the score follows" {
     ("\x1b[6~", "load above -5"),
     ("]" + up, "load above 15"),
   )
-  expect shows(screen_after(edit app, keys), phrase)
+  expect shows(tuner.press(keys), phrase)
 }
 
 test "a jump says why things turned out as they did" {
-  var app = small_app()
+  var tuner = Tuner(small_app())
   (keys, phrase) = each(
     ("", "2 pages in all. Night is 22:00-07:00. A silence over 1m30s is a gap."),
     ("i", "#1 Jan 01 00:03, 4m: paged 1m after it began"),
@@ -94,11 +70,11 @@ test "a jump says why things turned out as they did" {
     ("hn", "This rule sends no needless pages."),
     ("hn0", "1 page in all"),
   )
-  expect shows(screen_after(edit app, keys), phrase)
+  expect shows(tuner.press(keys), phrase)
 }
 
 test "jumps go both ways, and pass over a repeat page" {
-  var app = app_of("9 1 9 1 9 1 9 1 1", [(2, 5), (7, 8), (8, 9)])
+  var tuner = Tuner(app_of("9 1 9 1 9 1 9 1 1", [(2, 5), (7, 8), (8, 9)]))
   (keys, phrase) = each(
     ("nn", "00:06: a needless"),
     ("N", "00:06: a needless"),
@@ -106,33 +82,34 @@ test "jumps go both ways, and pass over a repeat page" {
     ("I", "#3 "),
     ("iiI", "#1 "),
   )
-  expect shows(screen_after(edit app, keys), phrase)
+  expect shows(tuner.press(keys), phrase)
 }
 
 test "one lost reading stays on the screen at every zoom, until it's panned out of sight" {
-  var app = app_of("1 ".repeat(5000) + "_ " + "1 ".repeat(4999), [])
-  _ = screen_after(edit app, each("", "p"))
-  for _ in 0..10 { expect gaps_shown(screen_after(edit app, "+")).size > 0 }
+  var tuner = Tuner(app_of("1 ".repeat(5000) + "_ " + "1 ".repeat(4999), []))
+  _ = tuner.press(each("", "p"))
+  for _ in 0..10 { expect gaps_shown(tuner.press("+")).size > 0 }
 
   // The chart is now 15 minutes across 71 columns, and a press pans it by a quarter of that.
-  expect gaps_shown(screen_after(edit app, right)) == [20, 21, 22]
-  expect gaps_shown(screen_after(edit app, right + right)).is_empty()
-  expect gaps_shown(screen_after(edit app, left + left + left)) == [37, 38, 39, 40]
-  for _ in 0..10 { expect gaps_shown(screen_after(edit app, "-")).size > 0 }
-  expect app.view == app.study.span()
+  expect gaps_shown(tuner.press(right)) == [20, 21, 22]
+  expect gaps_shown(tuner.press(right + right)).is_empty()
+  expect gaps_shown(tuner.press(left + left + left)) == [37, 38, 39, 40]
+  for _ in 0..10 { expect gaps_shown(tuner.press("-")).size > 0 }
+  expect tuner.app.view == tuner.app.study.span()
 }
 
 test "a long list scrolls to the incident that was jumped to" {
-  var app = app_of("1 1", List.filled_by(30, i => (i, i + 1)))
-  screen = screen_after(edit app, "M")
+  var tuner = Tuner(app_of("1 1", List.filled_by(30, i => (i, i + 1))))
+  screen = tuner.press("M")
   expect shows(screen, "23-30 of 30") and shows(screen, "30 Outage 29 missed")
-  expect shows(screen_after(edit app, "", (80, 60)), "11-30 of 30")
+  tuner.session.resize((80, 60))
+  expect shows(tuner.screen(), "11-30 of 30")
 }
 
 test "a list that has scrolled still says which incidents have no data" {
-  var app = app_of("1 ".repeat(28) + "_ _", List.filled_by(30, i => (i, i + 2)))
+  var tuner = Tuner(app_of("1 ".repeat(28) + "_ _", List.filled_by(30, i => (i, i + 2))))
   expect shows(
-    screen_after(edit app, "M"),
+    tuner.press("M"),
     each(
       "Outage 26 missed ☾",
       "Outage 27 missed ░",
@@ -143,7 +120,7 @@ test "a list that has scrolled still says which incidents have no data" {
 }
 
 test "a pinned rule keeps its score while the other is tuned" {
-  var app = small_app()
+  var tuner = Tuner(small_app())
   (keys, phrase) = each(
     ("ph", "pinned: page when a reading is above 5 (x swap"),
     ("ph", "Needless pages 0 1"),
@@ -153,11 +130,11 @@ test "a pinned rule keeps its score while the other is tuned" {
     ("phu", "now Incidents now ▲"),
     ("x", "Press p to pin a rule first."),
   )
-  expect shows(screen_after(edit app, keys), phrase)
+  expect shows(tuner.press(keys), phrase)
 }
 
 test "a threshold and night hours can be typed, and a mistake changes nothing" {
-  var app = small_app()
+  var tuner = Tuner(small_app())
   (keys, phrase) = each(
     ("t4.25\r", "load above 4.25"),
     ("thigh\r", "That isn't a number"),
@@ -168,30 +145,30 @@ test "a threshold and night hours can be typed, and a mistake changes nothing" {
     ("?", "set your night hours"),
     ("??w", "window 2m"),
   )
-  expect shows(screen_after(edit app, keys), phrase)
+  expect shows(tuner.press(keys), phrase)
 }
 
 fn saved_rule() -> rule.Rule { rule_file.decode(Fs.files["rule.json"].utf8_lossy()).0 }
 
 test "the rule on the screen is saved, and a pinned one after a swap" {
-  var app = small_app()
+  var tuner = Tuner(small_app())
   (keys, hold) = each(("hs", 1m), ("phs", 1m), ("phxs", 0s), ("shhsy", 2m))
-  expect shows(screen_after(edit app, keys), "Saved to rule.json: page when")
-  expect saved_rule() == app.rule() and app.rule().hold == hold
+  expect shows(tuner.press(keys), "Saved to rule.json: page when")
+  expect saved_rule() == tuner.app.rule() and tuner.app.rule().hold == hold
 }
 
 test "a file is replaced only after y" {
   Fs.files["rule.json"] = copy "precious".bytes
-  var app = small_app()
-  expect shows(screen_after(edit app, "s"), "rule.json is there already")
-  _ = screen_after(edit app, each("n", "\x1b", "\r", "s", "ny"))
+  var tuner = Tuner(small_app())
+  expect shows(tuner.press("s"), "rule.json is there already")
+  _ = tuner.press(each("n", escape, "\r", "s", "ny"))
   expect Fs.files["rule.json"] == "precious"
 }
 
 test "a save that fails says so" {
   Fs.free_bytes = 0
-  var app = small_app()
-  expect shows(screen_after(edit app, "s"), "Not saved") and not Fs.files.has("rule.json")
+  var tuner = Tuner(small_app())
+  expect shows(tuner.press("s"), "Not saved") and not Fs.files.has("rule.json")
 }
 
 test "whatever is pressed, each score belongs to its rule and the chart stays in the study" (
@@ -199,18 +176,14 @@ test "whatever is pressed, each score belongs to its rule and the chart stays in
   columns: u8,
   rows: u8,
 ) {
-  var app = small_app(), session = ui.Session.new((columns / 2, rows / 6))
-  _ = session.render((edit provider) => with ui.View = edit provider {
-    show(edit app, "rule.json")
-  })
-
+  var tuner = Tuner(small_app(), (columns / 2, rows / 6))
+  _ = tuner.screen()
   for choice in choices.first_items(25) {
-    events = session.active_events()
-    session.send_event(events[choice % events.size])
-    _ = session.render((edit provider) => with ui.View = edit provider {
-      show(edit app, "rule.json")
-    })
+    events = tuner.session.active_events()
+    tuner.session.send_event(events[choice % events.size])
+    _ = tuner.screen()
 
+    app = tuner.app
     whole = app.study.span()
     expect whole.from <= app.view.from < app.view.until <= whole.until
     for (_, trial) in app.trials() {
@@ -221,19 +194,11 @@ test "whatever is pressed, each score belongs to its rule and the chart stays in
 
 // A rule file can be edited by hand to hold any lengths of time.
 test "any rule can be shown and explored" (start: rule.Rule) {
-  var app = App.new(study_of("1 9 _ _ 9 1 9", [(1, 3), (9, 10)]), start, 1, usual_night)
+  var tuner = Tuner(App.new(study_of("1 9 _ _ 9 1 9", [(1, 3), (9, 10)]), start, 1, usual_night))
   for keys in ["", "n", "m", "i+", "pwhr", "WHR-"] {
-    expect shows(screen_after(edit app, keys), "Time firing")
+    expect shows(tuner.press(keys), "Time firing")
   }
 }
-
-// The readings from 12:00 to 13:59 are 10, but 50 at these minutes past 13:00. The incident runs
-// from 13:30 to 13:40.
-fn app_with_highs(highs: [Int]) -> App {
-  afternoon_of(120, [(90, 100)], minute => if highs.has(minute - 60) { 50 } else { 10 })
-}
-
-fn flapping_app() -> App { app_with_highs([30, 31, 32, 34, 35, 36, 38, 39]) }
 
 // Gives the times at which each alert paged and cleared.
 fn alert_times(app: App) -> Text {
@@ -251,7 +216,7 @@ fn alert_times(app: App) -> Text {
 }
 
 test "r rides out a flapping incident's dips, and R brings the repeats back" {
-  var app = flapping_app()
+  var tuner = Tuner(afternoon_with_highs(is_flapping_high))
   flapping = "13:30-13:33 13:34-13:37 13:38-13:40"
   (keys, recovery, alerts, pages, repeats, firing) = each(
     ("", "0s", flapping, "3 pages", 2, "6.7%"),
@@ -260,53 +225,53 @@ test "r rides out a flapping incident's dips, and R brings the repeats back" {
     ("rrRR", "0s", flapping, "3 pages", 2, "6.7%"),
     ("rrRRR", "0s", flapping, "3 pages", 2, "6.7%"),
   )
-  screen = screen_after(edit app, keys)
+  screen = tuner.press(keys)
   expect screen.lines()[0].ends_with("hold 0s h/H   recovery {recovery} r/R")
-  expect alert_times(app) == alerts and shows(screen, "{pages} in all")
+  expect alert_times(tuner.app) == alerts and shows(screen, "{pages} in all")
   expect shows(screen, "Repeat pages {repeats}") and shows(screen, "Time firing {firing}")
   expect shows(screen, "Outage 0s late")
 }
 
 test "a dip that lasts for the recovery clears the alert" {
-  var app = app_with_highs([30, 31, 32, 35, 36, 37, 38, 39])
+  var tuner = Tuner(afternoon_with_highs(minute => is_in_outage(minute) and minute is not 93 | 94))
   (keys, alerts, repeats, firing) =
     each(("r", "13:30-13:34 13:35-13:41", 1, "8.3%"), ("rr", "13:30-13:42", 0, "10.0%"))
-  screen = screen_after(edit app, keys)
-  expect alert_times(app) == alerts
+  screen = tuner.press(keys)
+  expect alert_times(tuner.app) == alerts
   expect shows(screen, "Repeat pages {repeats}") and shows(screen, "Time firing {firing}")
 }
 
 test "the recovery doesn't help a breach to last for the hold" {
-  var app = flapping_app()
+  var tuner = Tuner(afternoon_with_highs(is_flapping_high))
   (keys, settings, pages, outcome, firing) = each(
     ("hhhrrrrr", "hold 3m h/H recovery 5m", "0 pages", "missed", "0.0%"),
     ("hhr", "hold 2m h/H recovery 1m", "1 page", "2m late", "7.5%"),
   )
-  screen = screen_after(edit app, keys)
+  screen = tuner.press(keys)
   expect shows(screen, settings) and shows(screen, "{pages} in all")
   expect shows(screen, "Outage {outcome}") and shows(screen, "Time firing {firing}")
 }
 
 test "an alert that's still recovering when an incident begins is already firing" {
-  var app = app_with_highs([25])
+  var tuner = Tuner(afternoon_with_highs(minute => minute == 85))
   (minutes, alerts, outcome, needless, firing) =
     each((4, "13:25-13:30", "missed", 1, "4.2%"), (5, "13:25-13:31", "already firing", 0, "5.0%"))
-  screen = screen_after(edit app, "r".repeat(minutes))
-  expect alert_times(app) == alerts and shows(screen, "Outage {outcome}")
+  screen = tuner.press("r".repeat(minutes))
+  expect alert_times(tuner.app) == alerts and shows(screen, "Outage {outcome}")
   expect shows(screen, "Needless pages {needless}") and shows(screen, "Time firing {firing}")
 }
 
 test "it's the average that has to recover, in either direction" {
   (keys, usual, during) = each(("wwrr", 10, 50), ("bwwrr", 50, 10))
-  var app =
-    afternoon_of(120, [(90, 100)], minute => if 90 <= minute < 100 { during } else { usual })
-  screen = screen_after(edit app, keys)
+  var tuner =
+    Tuner(afternoon_of(120, [outage], minute => if is_in_outage(minute) { during } else { usual }))
+  screen = tuner.press(keys)
   expect shows(screen, "window 3m w/W hold 0s h/H recovery 2m")
-  expect alert_times(app) == "13:31-13:43" and shows(screen, "Time firing 10.0%")
+  expect alert_times(tuner.app) == "13:31-13:43" and shows(screen, "Time firing 10.0%")
 }
 
 test "the recovery is pinned and swapped with its rule, and put into words unless it's 0s" {
-  var app = flapping_app()
+  var tuner = Tuner(afternoon_with_highs(is_flapping_high))
   (keys, phrase) = each(
     ("pr", "Repeat pages 0 2"),
     ("pr", "pinned: page when a reading is above 30 (x swap"),
@@ -314,16 +279,16 @@ test "the recovery is pinned and swapped with its rule, and put into words unles
     ("prx", "Repeat pages 2 0"),
     ("?", "r R longer or shorter recovery"),
   )
-  expect shows(screen_after(edit app, keys), phrase)
+  expect shows(tuner.press(keys), phrase)
 }
 
 test "a long rule doesn't push its recovery off the screen" {
-  var app = flapping_app()
-  _ = screen_after(edit app, "w".repeat(14) + "h".repeat(16) + "r".repeat(16) + "t1260000000\r")
+  var tuner = Tuner(afternoon_with_highs(is_flapping_high))
+  _ = tuner.press("w".repeat(14) + "h".repeat(16) + "r".repeat(16) + "t1260000000\r")
   (keys, rows) = each(("", 1), ("]]]]]]]]]", 2))
-  expect screen_after(edit app, keys).lines()[rows - 1].ends_with("recovery 2h r/R")
+  expect tuner.press(keys).lines()[rows - 1].ends_with("recovery 2h r/R")
 
-  screen = screen_after(edit app, "ps")
+  screen = tuner.press("ps")
   sentence = "page when the 1h30m average is above 1260000000 for 2h, recovery 2h"
   expect shows(screen, "pinned: {sentence}") and shows(screen, "Saved to rule.json: {sentence}")
 }
@@ -353,9 +318,9 @@ test "an incident has no data just when it's missed and no reading arrived durin
   }
 
   hold = if has_hold { 2m } else { 0s }
-  var app =
-    App.new(study, rule.Rule { ..above_five, hold, gap_after: 15s * gap_after }, 1, usual_night)
-  screen = screen_after(edit app, "i")
+  tried = rule.Rule { ..above_five, hold, gap_after: 15s * gap_after }
+  var tuner = Tuner(App.new(study, tried, 1, usual_night))
+  screen = tuner.press("i")
   var has_arrival = false
   for i, row in rows {
     if row is not :absent and from <= 4 * i < until { has_arrival = true }
