@@ -88,7 +88,12 @@ pub fn is_in_outage(number: Int) -> Bool { outage.0 <= number < outage.1 }
 // When it flaps, the readings dip at 13:33 and 13:37.
 pub fn is_flapping_high(number: Int) -> Bool { is_in_outage(number) and number is not 93 | 97 }
 
-// It has that incident, and readings until 13:59, which are 50 where they're high and otherwise 10.
+// A value on one side or the other of the threshold.
+pub fn high_if(is_high: Bool) -> Int {
+  if is_high { 50 } else { 10 }
+}
+
+// It has the usual incident, and a reading each minute until 13:59.
 pub fn afternoon_with_highs(is_high: fn(Int) -> Bool) -> App {
-  afternoon_of(120, [outage], number => if is_high(number) { 50 } else { 10 })
+  afternoon_of(120, [outage], number => high_if(is_high(number)))
 }

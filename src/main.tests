@@ -3,6 +3,10 @@ import sockets { FakeSignals }
 import system { FakeDisk, FakeEnv, FakeLog, FakeStdin, FakeStdout }
 import unix { FakeTerminal }
 import extra/tui
+import ./helpers {
+  afternoon_incidents, afternoon_readings, high_if, is_flapping_high, noon, outage,
+}
+import ./screen_helpers { gaps_shown, shows }
 
 fn disk_with_files() -> FakeDisk {
   var disk = FakeDisk.new()
@@ -19,12 +23,39 @@ with Env = FakeEnv { vars: Map(), arguments: ["load.csv", "incidents.csv"] },
   Stdout, Console = FakeStdout.new(),
   Terminal = FakeTerminal.new()
 
+fn write(name: Str, text: Str) { Fs.files[name] = copy text.bytes }
+
+// Its time is in Unix seconds.
+fn row(at: Int, value: Int) -> Text { "{at},{value}\n" }
+
+// Writes rows that are `step` seconds apart, and all have this value.
+fn rows(from: Int, count: Size, step: Int, value: Int) -> Text {
+  List.filled_by(count, i => row(from + i * step, value)).join("")
+}
+
+fn add_options(options: Str) {
+  Env.arguments.extend(options.words().map(word => Text(word)))
+}
+
+fn has_logged(message: Str) -> Bool { Log.lines.any(line => line.contains(message)) }
+
 // Plays what was drawn on a terminal emulator, up to where the program gave the screen back.
 fn last_screen() -> Text {
   var pane = tui.Pane.new(80, 24, 0)
   _ = pane.push(Stdout.out.cut_bytes("\x1b[?1049l").0)
   pane.frame(0).text()
 }
+
+// Runs the program, types these keys and later q, and returns the screen from just before the q.
+fn screen_after(keys: Str) -> Text {
+  Stdout.out.clear()
+  if not keys.is_empty() { Stdin.after(1s, keys) }
+  Stdin.after(2s, "q")
+  expect main() == 0
+  last_screen()
+}
+
+// Starting and stopping
 
 test "q quits, and the terminal is put back" {
   // If the q were lost, the program would rightly keep running.
@@ -51,219 +82,212 @@ test "the terminal is put back after SIGTERM" {
 
 test "it says so if there's no terminal" {
   Terminal.attached = false
-  expect main() == 1 and Log.lines.any(line => line.contains("can't use the terminal"))
+  expect main() == 1 and has_logged("can't use the terminal")
 }
 
-fn has_logged(message: Str) -> Bool { Log.lines.any(line => line.contains(message)) }
+// The command line and the files
+
+test "a wrong command line is refused" {
+  run_as_written()
+  Env.arguments.clear()
+  add_options(each("load.csv", "--night late", "--gap 0s"))
+  expect main() == 2
+}
 
 test "a file that's missing or wrong is named" {
   run_as_written()
-  Fs.files["incidents.csv"] = copy "0,120\nlater,300".bytes
+  write("incidents.csv", "0,120\nlater,300")
   expect main() == 1 and has_logged("incidents.csv: line 2: expected a time")
 
   Env.arguments = ["nowhere.csv", "incidents.csv"]
   expect main() == 1 and has_logged("nowhere.csv: no such file")
 }
 
-test "a wrong command line is refused" {
+test "both files are read by the local clock" {
   run_as_written()
-  Env.arguments = each("load.csv", "--night late", "--gap 0s").words().map(word => Text(word))
-  expect main() == 2
+  Env.vars["TZ"] = "JST-9"
+  write("load.csv", "2026-06-01 12:00,1\n2026-06-01 12:01,9")
+  write("incidents.csv", "2026-06-01 12:00,2026-06-01 12:02")
+  expect screen_after("t5\ri").contains("#1 Jun 01 12:00, 2m: paged 1m after it began")
+}
+
+// The hour that came twice
+
+const new_york = "EST5EDT,M3.2.0,M11.1.0"
+
+// Returns a row for each minute from midnight, on the day when the clocks go back, up to `last`.
+// The readings from 01:20 to 01:29 are high.
+fn rows_into_repeated_hour(last: Int) -> List<Text> {
+  List.filled_by(last + 1, m => {
+    "2026-11-01 0{m / 60}:{(m % 60).zero_pad(2)},{high_if(80 <= m < 90)}\n"
+  })
+}
+
+test "an empty row beside a reading, in the hour that came twice, moves nothing" {
+  run_as_written()
+  Env.vars["TZ"] = new_york
+  var lines = rows_into_repeated_hour(100)
+  for place in each([], [70], [71]) { lines.insert(place, "2026-11-01 01:10,\n") }
+  if each(false, true) { lines.reverse() }
+  write("load.csv", lines.join(""))
+  write("incidents.csv", "2026-11-01 01:20,2026-11-01 01:30")
+  screen = screen_after("t30\r")
+  expect shows(screen, "0s late") and shows(screen, "Needless pages 0")
+  expect shows(screen, "Time firing 9.9%") and gaps_shown(screen).is_empty()
+}
+
+test "a last row that's doubled, in the hour that came twice, is dropped" {
+  run_as_written()
+  Env.vars["TZ"] = new_york
+  write("load.csv", rows_into_repeated_hour(60).join("") + "2026-11-01 01:00,10\n")
+  write("incidents.csv", "")
+  expect gaps_shown(screen_after("")).is_empty()
+}
+
+test "hourly readings have both of the hours that came twice" {
+  run_as_written()
+  Env.vars["TZ"] = new_york
+  lines = ["00:00,10", "01:00,10", "01:00,50", "02:00,10", "03:00,10"]
+  write("load.csv", lines.map(line => "2026-11-01 {line}\n").join(""))
+  write("incidents.csv", "2026-11-01T01:00:00-05:00,2026-11-01T02:00:00-05:00")
+  screen = screen_after("t30\r")
+  expect shows(screen, "0s late") and shows(screen, "Time firing 20.0%")
+}
+
+// Saving a rule, and opening it again
+
+// Runs the program, and saves and quits straight after these keys.
+fn save_after(keys: Str) {
+  Stdin.after(1s, keys + "sq")
+  expect main() == 0
 }
 
 test "a saved rule can be opened again, and an option overrides it" {
   run_as_written()
-  Env.arguments.extend(["--night", "1-2", "--gap", "5m"])
-  Stdin.after(1s, "t42\rwhsq")
-  expect main() == 0
+  add_options("--night 1-2 --gap 5m")
+  save_after("t42\rwh")
 
-  Stdout.out.clear()
   Env.arguments = ["load.csv", "incidents.csv", "--rule", "alert-rule.json", "--night", "3-4"]
-  Stdin.after(1s, "0")  // Any key clears the warning about the saved gap limit.
-  Stdin.after(2s, "q")
-  expect main() == 0 and last_screen().contains("Night is 03:00-04:00. A silence over 5m is a gap.")
+  screen = screen_after("0")  // Any key clears the warning about the saved gap limit.
+  expect screen.contains("Night is 03:00-04:00. A silence over 5m is a gap.")
   expect Stdout.out.ends_with("page when the 2m average is above 42 for 1m\n")
 }
 
 test "a saved rule keeps its night, and --gap overrides its limit" {
   run_as_written()
-  Stdin.after(1s, "z1-2\rsq")
-  expect main() == 0
+  save_after("z1-2\r")
 
-  Stdout.out.clear()
-  Env.arguments.extend(["--rule", "alert-rule.json", "--gap", "7m"])
-  Stdin.after(1s, "q")
-  expect main() == 0 and last_screen().contains("Night is 01:00-02:00. A silence over 7m is a gap.")
+  add_options("--rule alert-rule.json --gap 7m")
+  expect screen_after("").contains("Night is 01:00-02:00. A silence over 7m is a gap.")
 }
 
-test "both files are read by the local clock" {
+test "a saved recovery opens again, a missing one is 0s, and a negative one is refused" {
   run_as_written()
-  Env.vars["TZ"] = "JST-9"
-  Fs.files["load.csv"] = copy "2026-06-01 12:00,1\n2026-06-01 12:01,9".bytes
-  Fs.files["incidents.csv"] = copy "2026-06-01 12:00,2026-06-01 12:02".bytes
-  Stdin.after(1s, "t5\ri")
-  Stdin.after(2s, "q")
-  expect main() == 0 and last_screen().contains("#1 Jun 01 12:00, 2m: paged 1m after it began")
+  write("load.csv", afternoon_readings(120, minute => high_if(is_flapping_high(minute))))
+  write("incidents.csv", afternoon_incidents([outage]))
+  save_after("t30\rpr")
+  expect Stdout.out.ends_with("page when a reading is above 30, recovery 1m\n")
+
+  (saved, field) = (Fs.files["alert-rule.json"].utf8_lossy(), `"recovery_seconds": 60,`)
+  expect saved.contains(field)
+
+  add_options("--rule alert-rule.json")
+  write("alert-rule.json", saved.replace(field, `"recovery_seconds": -1,`))
+  expect main() == 1 and has_logged("a length of time is too short")
+
+  (kept, recovery, repeats) = each((field, "1m", 0), ("", "0s", 2))
+  write("alert-rule.json", saved.replace(field, kept))
+  screen = screen_after("")
+  expect screen.contains("recovery {recovery} r/R") and shows(screen, "Repeat pages {repeats}")
 }
 
 test "it won't save over the incidents" {
   run_as_written()
-  Env.arguments.extend(["--save", "incidents.csv"])
+  add_options("--save incidents.csv")
   expect main() == 1 and has_logged("saving would replace incidents.csv")
 }
 
 test "it won't save over an input, or start from a file that isn't a rule" {
   run_as_written()
   (option, message) = each(("--save", "saving would replace load.csv"), ("--rule", "load.csv: "))
-  Env.arguments.extend([option, "load.csv"])
+  add_options("{option} load.csv")
   expect main() == 1 and has_logged(message)
-}
-
-// Writes rows that are `step` seconds apart, and all have this value.
-fn rows(from: Int, count: Size, step: Int, value: Int) -> Text {
-  List.filled_by(count, i => "{from + i * step},{value}\n").join("")
-}
-
-// Writes 40 rows from 600s on. They're `step` seconds apart, except that every eighth comes early.
-fn mostly_at_pace(step: Int) -> Text {
-  List.filled_by(5, i => rows(600 + i * (7 * step + 1), 8, step, 1)).join("")
-}
-
-test "readings that come later, and faster, don't change an earlier page" {
-  run_as_written()
-  later = each("", rows(1800, 40, 15, 1))
-  Fs.files["load.csv"] =
-    concat([rows(0, 10, 60, 1), rows(600, 10, 60, 9), rows(1200, 10, 60, 1), later])
-  Fs.files["incidents.csv"] = copy "600,1200".bytes
-
-  // The hold's steps start at the usual interval, so it takes more presses to reach 2m.
-  Stdin.after(1s, if later.is_empty() { "t5\rhhi" } else { "t5\rhhhhi" })
-  Stdin.after(2s, "q")
-  expect main() == 0 and Stdout.out.ends_with("above 5 for 2m\n")
-  expect last_screen().contains("paged 2m after it began")
-}
-
-test "it warns if the gap limit doesn't suit most of the file, unless the user chose it" {
-  run_as_written()
-  (step, options, is_warned) =
-    each((60, "", false), (90, "", false), (91, "", true), (45, "", true), (15, "--gap 90s", false))
-  Fs.files["load.csv"] = concat([rows(0, 10, 60, 1), mostly_at_pace(step)])
-  Env.arguments.extend(options.words().map(word => Text(word)))
-  Stdin.after(1s, "\x03")
-  _ = main()
-  expect last_screen().contains("apart, but the gap limit is 1m30s.") == is_warned
-}
-
-test "an incident after the recording has ended isn't caught by its last reading" {
-  run_as_written()
-  Fs.files["load.csv"] = concat([rows(0, 19, 60, 1), "1140,9\n"])
-  Fs.files["incidents.csv"] = copy "1440,1620".bytes
-  Env.arguments.extend(["--gap", "10m"])
-  Stdin.after(1s, "t5\ri")
-  Stdin.after(2s, "q")
-  expect main() == 0 and last_screen().contains("missed, as there are no readings at all")
-  expect last_screen().contains(" 5.0%")
-}
-
-test "rows with no value are a gap, even within the gap limit" {
-  run_as_written()
-  lost = List.filled_by(30, i => "{18_010 + i * 10},NaN\n").join("")
-  Fs.files["load.csv"] = concat([rows(0, 61, 300, 1), lost, rows(18_310, 5, 10, 1)])
-  Fs.files["incidents.csv"] = copy "18020,18280".bytes
-  Stdin.after(1s, "m")
-  Stdin.after(2s, "q")
-  expect main() == 0 and last_screen().contains("missed, as there are no readings at all")
-}
-
-fn start_from_rule(gap_after: Interval) {
-  saved = rule_file.encode(Rule { threshold: 5, window: 0s, hold: 0s, gap_after }, usual_night)
-  Fs.files["old.json"] = copy saved.bytes
-  Env.arguments.extend(["--rule", "old.json"])
-}
-
-test "it warns if a saved rule's gap limit would hide this file's gaps" {
-  run_as_written()
-  Fs.files["load.csv"] = concat([rows(0, 40, 10, 1), rows(800, 40, 10, 1)])
-  start_from_rule(450s)
-  Stdin.after(1s, "\x03")
-  _ = main()
-  expect last_screen().contains("Most rows are 10s apart, but the gap limit is 7m30s.")
-}
-
-test "a limit that hides a lost reading or invents a gap gets a warning, if guessed or saved" {
-  run_as_written()
-  step = each(10, 45, 46, 60, 90, 91, 300)
-  is_saved = each(false, true)
-  is_steady = each(false, true)
-  later = if is_steady { rows(600, 40, step, 1) } else { mostly_at_pace(step) }
-  Fs.files["load.csv"] = concat([rows(0, if is_saved { 0 } else { 10 }, 60, 1), later])
-  if is_saved { start_from_rule(90s) }
-  screen = screen_after("")
-  (invents_gap, hides_loss) = (step > 90, 2 * step <= 90)
-  is_sparse = invents_gap and is_steady
-  expect screen.contains("holds and recoveries can't run") == is_sparse
-  expect screen.contains("Set it with --gap.") == ((invents_gap or hides_loss) and not is_sparse)
 }
 
 test "a save that fails says why, even if the path is long" {
   run_as_written()
-  Env.arguments.extend(["--save", "monitoring/alerts/production/checkout/latency/threshold.json"])
-  Stdin.after(1s, "s")
-  Stdin.after(2s, "q")
-  expect main() == 0 and last_screen().contains("no such file or folder")
+  add_options("--save monitoring/alerts/production/checkout/latency/threshold.json")
+  expect screen_after("s").contains("no such file or folder")
 }
 
 test "a full disk is reported in full, whatever the length of the name" {
   run_as_written()
   Fs.free_bytes = 0
-  Env.arguments.extend(["--save", "r".repeat(each(1, 40, 60, 80, 200))])
-  Stdin.after(1s, "s")
-  Stdin.after(2s, "q")
-  expect main() == 0 and last_screen().contains("Not saved")
-  expect last_screen().contains("the disk is full")
+  add_options("--save " + "r".repeat(each(1, 40, 60, 80, 200)))
+  screen = screen_after("s")
+  expect screen.contains("Not saved") and screen.contains("the disk is full")
 }
 
-test "a saved recovery opens again, a missing one is 0s, and a negative one is refused" {
+// Gaps and the score
+
+test "readings that come later, and faster, don't change an earlier page" {
   run_as_written()
-  lines: List<Text> = List.filled_by(120, minute => {
-    is_high = [90, 91, 92, 94, 95, 96, 98, 99].has(minute)
-    rows(noon + 60 * minute, 1, 60, if is_high { 50 } else { 10 })
-  })
+  later = each("", rows(1800, 40, 15, 1))
+  write("load.csv", rows(0, 10, 60, 1) + rows(600, 10, 60, 9) + rows(1200, 10, 60, 1) + later)
+  write("incidents.csv", "600,1200")
 
-  Fs.files["load.csv"] = copy lines.join("").bytes
-  Fs.files["incidents.csv"] = copy "{noon + 5400},{noon + 6000}".bytes
-  Stdin.after(1s, "t30\rprsq")
-  expect main() == 0 and Stdout.out.ends_with("page when a reading is above 30, recovery 1m\n")
-
-  (saved, field) = (Fs.files["alert-rule.json"].utf8_lossy(), `"recovery_seconds": 60,`)
-  expect saved.contains(field)
-
-  Stdout.out.clear()
-  Env.arguments.extend(["--rule", "alert-rule.json"])
-  Fs.files["alert-rule.json"] = copy saved.replace(field, `"recovery_seconds": -1,`).bytes
-  expect main() == 1 and has_logged("a length of time is too short")
-
-  (kept, recovery, repeats) = each((field, "1m", 0), ("", "0s", 2))
-  Fs.files["alert-rule.json"] = copy saved.replace(field, kept).bytes
-  Stdin.after(1s, "q")
-  expect main() == 0 and last_screen().contains("recovery {recovery} r/R")
-  expect last_screen().words().list().join(" ").contains("Repeat pages {repeats}")
+  // The hold's steps start at the usual interval, so it takes more presses to reach 2m.
+  screen = screen_after(if later.is_empty() { "t5\rhhi" } else { "t5\rhhhhi" })
+  expect Stdout.out.ends_with("above 5 for 2m\n")
+  expect screen.contains("paged 2m after it began")
 }
 
-// 12:00 on 2026-06-01, in UTC.
-const noon = 1_780_315_200
-
-// Runs the program, and returns the screen after these keys, with its words evenly spaced.
-fn screen_after(keys: Str) -> Text {
-  Stdout.out.clear()
-  if not keys.is_empty() { Stdin.after(1s, keys) }
-  Stdin.after(2s, "\x03")
-  _ = main()
-  last_screen().words().list().join(" ")
+test "an incident after the recording has ended isn't caught by its last reading" {
+  run_as_written()
+  write("load.csv", rows(0, 19, 60, 1) + row(1140, 9))
+  write("incidents.csv", "1440,1620")
+  add_options("--gap 10m")
+  screen = screen_after("t5\ri")
+  expect screen.contains("missed, as there are no readings at all")
+  expect screen.contains(" 5.0%")
 }
 
-fn add_options(options: Str) {
-  Env.arguments.extend(options.words().map(word => Text(word)))
+test "rows with no value are a gap, even within the gap limit" {
+  run_as_written()
+  lost = List.filled_by(30, i => "{18_010 + i * 10},NaN\n").join("")
+  write("load.csv", rows(0, 61, 300, 1) + lost + rows(18_310, 5, 10, 1))
+  write("incidents.csv", "18020,18280")
+  expect screen_after("m").contains("missed, as there are no readings at all")
+}
+
+test "a miss during which no reading arrived has no data, however short it is" {
+  run_as_written()
+  (last, from, until, outcome, reason) = each(
+    (10, "13:30", "14:30", "missed, no data", "missed, as there are no readings at all"),
+    (10, "12:10:10", "12:10:50", "missed, no data", "missed, as there are no readings at all"),
+    (10, "13:29", "14:30", "missed ░", "missed, as it only reached 10 (has a gap)"),
+    (50, "13:30", "14:30", "already firing ░", "already firing, from 1m before (has a gap)"),
+  )
+
+  // The host is silent after its reading at 13:29, until 14:30.
+  before = rows(noon, 89, 60, 10) + row(noon + 89 * 60, last)
+  write("load.csv", before + rows(noon + 9000, 30, 60, 10))
+  write("incidents.csv", "2026-06-01 {from},2026-06-01 {until},Dead host")
+  screen = screen_after("t30\ri")
+  expect shows(screen, "Dead host {outcome} already firing") and shows(screen, ": {reason} now")
+}
+
+// The warnings about the gap limit
+
+fn start_from_rule(gap_after: Interval) {
+  saved = Rule { threshold: 5, window: 0s, hold: 0s, gap_after }
+  write("old.json", rule_file.encode(saved, usual_night))
+  add_options("--rule old.json")
+}
+
+// Writes 40 rows from 600s on. They're `step` seconds apart, except that every eighth comes early.
+fn mostly_at_pace(step: Int) -> Text {
+  List.filled_by(5, i => rows(600 + i * (7 * step + 1), 8, step, 1)).join("")
 }
 
 fn sparse_warning(from: Str, limit: Str) -> Text {
@@ -273,10 +297,40 @@ fn sparse_warning(from: Str, limit: Str) -> Text {
 // There's a reading each minute until 13:00, and then `slow` more that are 5 minutes apart, with
 // spikes at 13:10 and 13:30.
 fn write_slowing_file(slow: Size) {
-  later: List<Text> =
-    List.filled_by(slow, i => rows(noon + 3900 + 300 * i, 1, 0, if i is 1 | 5 { 50 } else { 10 }))
-  Fs.files["load.csv"] = concat([rows(noon, 61, 60, 10), later.join("")])
-  Fs.files["incidents.csv"] = []
+  later: List<Text> = List.filled_by(slow, i => row(noon + 3900 + 300 * i, high_if(i is 1 | 5)))
+  write("load.csv", rows(noon, 61, 60, 10) + later.join(""))
+  write("incidents.csv", "")
+}
+
+test "it warns if the gap limit doesn't suit most of the file, unless the user chose it" {
+  run_as_written()
+  (step, options, is_warned) =
+    each((60, "", false), (90, "", false), (91, "", true), (45, "", true), (15, "--gap 90s", false))
+  write("load.csv", rows(0, 10, 60, 1) + mostly_at_pace(step))
+  add_options(options)
+  expect screen_after("").contains("apart, but the gap limit is 1m30s.") == is_warned
+}
+
+test "it warns if a saved rule's gap limit would hide this file's gaps" {
+  run_as_written()
+  write("load.csv", rows(0, 40, 10, 1) + rows(800, 40, 10, 1))
+  start_from_rule(450s)
+  expect screen_after("").contains("Most rows are 10s apart, but the gap limit is 7m30s.")
+}
+
+test "a limit that hides a lost reading or invents a gap gets a warning, if guessed or saved" {
+  run_as_written()
+  step = each(10, 45, 46, 60, 90, 91, 300)
+  is_saved = each(false, true)
+  is_steady = each(false, true)
+  later = if is_steady { rows(600, 40, step, 1) } else { mostly_at_pace(step) }
+  write("load.csv", rows(0, if is_saved { 0 } else { 10 }, 60, 1) + later)
+  if is_saved { start_from_rule(90s) }
+  screen = screen_after("")
+  (invents_gap, hides_loss) = (step > 90, 2 * step <= 90)
+  is_sparse = invents_gap and is_steady
+  expect shows(screen, "holds and recoveries can't run") == is_sparse
+  expect shows(screen, "Set it with --gap.") == ((invents_gap or hides_loss) and not is_sparse)
 }
 
 test "it warns where readings slow down, at first and after h or r, and the scores stay" {
@@ -291,17 +345,17 @@ test "it warns where readings slow down, at first and after h or r, and the scor
     ("t30\rr0r", "recovery 2m", true),
   )
   screen = screen_after(keys)
-  expect screen.contains(phrase) and screen.contains(sparse_warning("13:00", "1m30s")) == is_warned
+  expect shows(screen, phrase) and shows(screen, sparse_warning("13:00", "1m30s")) == is_warned
 }
 
 test "readings that come just at the gap limit get no such warning, and can recover" {
   run_as_written()
   write_slowing_file(10)
   add_options("--gap 5m")
-  expect not screen_after("").contains("can't run")
+  expect not shows(screen_after(""), "can't run")
 
   screen = screen_after("t30\rr")
-  expect screen.contains("Needless pages 2") and not screen.contains("can't run")
+  expect shows(screen, "Needless pages 2") and not shows(screen, "can't run")
 }
 
 test "nine slow readings get no warning, and nor does the made-up month" {
@@ -309,17 +363,17 @@ test "nine slow readings get no warning, and nor does the made-up month" {
   write_slowing_file(9)
   if each(false, true) { Env.arguments.clear() }
   screen = screen_after(each("", "h"))
-  expect screen.contains("A silence over 1m30s is a gap.") and not screen.contains("--gap")
+  expect shows(screen, "A silence over 1m30s is a gap.") and not shows(screen, "--gap")
 }
 
 test "empty rows between the readings don't hide how far apart those are" {
   run_as_written()
   pairs = List.filled_by(60, i => "{noon + 60 * i},10\n{noon + 60 * i + 30},\n")
-  Fs.files["load.csv"] = copy pairs.join("").bytes
-  expect screen_after("").contains(sparse_warning("12:00", "45s"))
+  write("load.csv", pairs.join(""))
+  expect shows(screen_after(""), sparse_warning("12:00", "45s"))
 
   add_options("--gap 90s")
-  expect not screen_after("").contains("can't run")
+  expect not shows(screen_after(""), "can't run")
 }
 
 type LimitSource = guessed | saved | option
@@ -344,87 +398,21 @@ test "the first stretch that's too slow to hold or recover in is named, whatever
     for _ in 0..count {
       at = times[times.size - 1] + wait.seconds
       if has_empty_rows { text.add("{at - wait.seconds / 2},\n") }
-      text.add("{at},1\n")
+      text.add(row(at, 1))
       times.push(at)
       marks.add(if wait is :just_over | :slow { "x" } else { "." })
     }
   }
 
-  Fs.files["load.csv"] = copy text.bytes
+  write("load.csv", text)
   if source is :saved { start_from_rule(90s) }
   if source is :option { add_options("--gap 90s") }
   key = each("", "h", "r")
   screen = screen_after(key)
   if marks.find_bytes("x".repeat(10)) is some(first) {
     from = zone.format("%H:%M", Moment.from_seconds(times[first]))
-    expect screen.contains(sparse_warning(from, "1m30s")) and not screen.contains("Most rows")
+    expect shows(screen, sparse_warning(from, "1m30s")) and not shows(screen, "Most rows")
   } else {
-    expect not screen.contains("can't run")
+    expect not shows(screen, "can't run")
   }
-}
-
-const new_york = "EST5EDT,M3.2.0,M11.1.0"
-
-// Returns a row for each minute from midnight, on the day when the clocks go back, up to `last`.
-// The readings from 01:20 to 01:29 are high.
-fn rows_into_repeated_hour(last: Int) -> List<Text> {
-  List.filled_by(last + 1, m => {
-    "2026-11-01 0{m / 60}:{(m % 60).zero_pad(2)},{if 80 <= m < 90 { 50 } else { 10 }}\n"
-  })
-}
-
-fn has_gap_lane_mark(screen: Str) -> Bool {
-  (_, lane) = screen.cut_text("gaps ░ ")
-  (lane else panic("there's no lane of gaps")).cut(' ').0.contains("░")
-}
-
-test "an empty row beside a reading, in the hour that came twice, moves nothing" {
-  run_as_written()
-  Env.vars["TZ"] = new_york
-  var lines = rows_into_repeated_hour(100)
-  for place in each([], [70], [71]) { lines.insert(place, "2026-11-01 01:10,\n") }
-  if each(false, true) { lines.reverse() }
-  Fs.files["load.csv"] = copy lines.join("").bytes
-  Fs.files["incidents.csv"] = copy "2026-11-01 01:20,2026-11-01 01:30".bytes
-  screen = screen_after("t30\r")
-  expect screen.contains("0s late") and screen.contains("Needless pages 0")
-  expect screen.contains("Time firing 9.9%") and not has_gap_lane_mark(screen)
-}
-
-test "a last row that's doubled, in the hour that came twice, is dropped" {
-  run_as_written()
-  Env.vars["TZ"] = new_york
-  Fs.files["load.csv"] = concat([rows_into_repeated_hour(60).join(""), "2026-11-01 01:00,10\n"])
-  Fs.files["incidents.csv"] = []
-  expect not has_gap_lane_mark(screen_after(""))
-}
-
-test "hourly readings have both of the hours that came twice" {
-  run_as_written()
-  Env.vars["TZ"] = new_york
-  lines = ["00:00,10", "01:00,10", "01:00,50", "02:00,10", "03:00,10"]
-  Fs.files["load.csv"] = copy lines.map(line => "2026-11-01 {line}\n").join("").bytes
-  Fs.files["incidents.csv"] = copy "2026-11-01T01:00:00-05:00,2026-11-01T02:00:00-05:00".bytes
-  screen = screen_after("t30\r")
-  expect screen.contains("0s late") and screen.contains("Time firing 20.0%")
-}
-
-test "a miss during which no reading arrived has no data, however short it is" {
-  run_as_written()
-  (last, from, until, outcome, reason) = each(
-    (10, "13:30", "14:30", "missed, no data", "missed, as there are no readings at all"),
-    (10, "12:10:10", "12:10:50", "missed, no data", "missed, as there are no readings at all"),
-    (10, "13:29", "14:30", "missed ░", "missed, as it only reached 10 (has a gap)"),
-    (50, "13:30", "14:30", "already firing ░", "already firing, from 1m before (has a gap)"),
-  )
-
-  // The host is silent after its reading at 13:29, until 14:30.
-  Fs.files["load.csv"] = concat([
-    rows(noon, 89, 60, 10),
-    rows(noon + 89 * 60, 1, 0, last),
-    rows(noon + 9000, 30, 60, 10),
-  ])
-  Fs.files["incidents.csv"] = copy "2026-06-01 {from},2026-06-01 {until},Dead host".bytes
-  screen = screen_after("t30\ri")
-  expect screen.contains("Dead host {outcome} already firing") and screen.contains(": {reason} now")
 }
