@@ -1,7 +1,10 @@
-import ./helpers { above_five, app_of, minute, minutes, study_of }
+import zone { Zone }
+import ./helpers { above_five, app_of, minute, minutes, noon, study_of }
+import ./input
 import ./night { usual_night }
 import ./rule { Rule }
 import ./steps { Way }
+import ./study { Study }
 
 fn chart_of(app: App, columns: Int, rows: Int = 6) -> Frame {
   var frame = Frame.new((usual_margin + columns, rows))
@@ -204,6 +207,18 @@ test "however incidents crowd, each miss shows, and each number is on its own in
 
     column += word.size + 1
   }
+}
+
+test "the time axis gives seconds for a minute of readings, and dates for a year of them" {
+  (count, seconds_apart, times) = each(
+    (60, 1, "12:00:00 12:00:15 12:00:30 12:00:45"),
+    (365, 86_400, "2026-06-06 2026-09-04 2026-12-03 2027-03-03"),
+  )
+  rows = List.filled_by(count, i => "{noon + i * seconds_apart},10\n").join("")
+  local = Zone.new_utc()
+  study = Study { recording: input.parse_readings(rows, local), incidents: [], local }
+  frame = chart_of(App.new(study, study.first_guess().0, 1, usual_night), 71)
+  expect lane(frame, 5).replace("╵", "").words().list().join(" ") == times
 }
 
 // Returns the labels on the value axis, from the top, each with its color.

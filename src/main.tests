@@ -103,12 +103,26 @@ test "a file that's missing or wrong is named" {
   expect main() == 1 and has_logged("nowhere.csv: no such file")
 }
 
+const tokyo = "JST-9"
+
 test "both files are read by the local clock" {
   run_as_written()
-  Env.vars["TZ"] = "JST-9"
+  Env.vars["TZ"] = tokyo
   write("load.csv", "2026-06-01 12:00,1\n2026-06-01 12:01,9")
   write("incidents.csv", "2026-06-01 12:00,2026-06-01 12:02")
   expect screen_after("t5\ri").contains("#1 Jun 01 12:00, 2m: paged 1m after it began")
+}
+
+test "the made-up month is in UTC, whatever the local zone" {
+  run_as_written()
+  Env.arguments.clear()
+  Env.vars["TZ"] = "UTC0"
+  in_utc = screen_after("")
+  expect shows(in_utc, "UTC ╵") and shows(in_utc, "Needless pages 37")
+  expect shows(in_utc, "at night 22")
+
+  Env.vars["TZ"] = tokyo
+  expect screen_after("") == in_utc
 }
 
 // The hour that came twice
@@ -260,6 +274,27 @@ test "rows with no value are a gap, even within the gap limit" {
   expect screen_after("m").contains("missed, as there are no readings at all")
 }
 
+test "each word for no value is a gap, and not a low reading" {
+  run_as_written()
+  var text = afternoon_readings(120, minute => if 30 <= minute < 34 { none } else { 10 })
+  for i, word in ["None", "NA", "n/a", "-"] { text.add("{noon + 60 * (30 + i)},{word}\n") }
+  write("load.csv", text)
+  write("incidents.csv", afternoon_incidents([(30, 34)]))
+  expect shows(screen_after("t30\r"), "Outage missed, no data")
+
+  below = screen_after("t30\rb")
+  expect shows(below, "Outage missed, no data") and shows(below, "Needless pages 1 ")
+  expect shows(below, "Time firing 100.0%")
+}
+
+test "a miss that has readings can be explained by one from just before it began" {
+  run_as_written()
+  write("load.csv", afternoon_readings(120, minute => if minute == 89 { 29 } else { 10 }))
+  write("incidents.csv", "2026-06-01 13:29:30,2026-06-01 13:40")
+  expect shows(screen_after("t30\ri"), "missed, as it only reached 29")
+  expect shows(screen_after("t28\ri"), "already firing, from 30s before")
+}
+
 test "a miss during which no reading arrived has no data, however short it is" {
   run_as_written()
   (last, from, until, outcome, reason) = each(
@@ -346,6 +381,15 @@ test "it warns where readings slow down, at first and after h or r, and the scor
   )
   screen = screen_after(keys)
   expect shows(screen, phrase) and shows(screen, sparse_warning("13:00", "1m30s")) == is_warned
+}
+
+test "the warning doesn't come back after H or R" {
+  run_as_written()
+  write_slowing_file(10)
+  (keys, is_warned) = each(("h", true), ("hH", false), ("hHr", true), ("hHrR", false))
+  screen = screen_after("t30\r" + keys)
+  expect shows(screen, sparse_warning("13:00", "1m30s")) == is_warned
+  expect screen.lines().any(line => line.starts_with("2 pages in all.")) == not is_warned
 }
 
 test "readings that come just at the gap limit get no such warning, and can recover" {

@@ -1,8 +1,8 @@
 // The main screen, from its keys to what it shows.
 import system { FakeDisk }
 import ./helpers {
-  above_five, afternoon_of, afternoon_with_highs, app_of, is_flapping_high, is_in_outage, minute,
-  outage, study_of,
+  above_five, afternoon_of, afternoon_with_highs, app_of, high_if, is_flapping_high, is_in_outage,
+  minute, outage, study_of,
 }
 import ./night { usual_night }
 import ./replay { Span }
@@ -96,6 +96,39 @@ test "one lost reading stays on the screen at every zoom, until it's panned out 
   expect gaps_shown(tuner.press(left + left + left)) == [37, 38, 39, 40]
   for _ in 0..10 { expect gaps_shown(tuner.press("-")).size > 0 }
   expect tuner.app.view == tuner.app.study.span()
+}
+
+test "= zooms in as + does, and Esc brings back the whole chart" {
+  var tuner = Tuner(afternoon_with_highs(is_in_outage))
+  whole = tuner.screen()
+  expect shows(whole, "1 page in all. Night is 22:00-07:00. A silence over 1m30s is a gap.")
+  expect tuner.press("i") != whole and tuner.press(escape) == whole
+
+  zoomed = tuner.press("+")
+  expect zoomed != whole and tuner.press("0=") == zoomed
+}
+
+test "a jump with nowhere to go says so" {
+  var tuner = Tuner(afternoon_with_highs(is_in_outage))
+  expect shows(tuner.press("m"), "This rule misses nothing.")
+
+  var without_incidents = Tuner(afternoon_of(120, [], _ => 10))
+  expect shows(without_incidents.press("i"), "No incidents are listed.")
+}
+
+test "q in the help closes it, and doesn't quit" {
+  var tuner = Tuner(afternoon_with_highs(is_in_outage))
+  before = tuner.screen()
+  expect shows(tuner.press("?"), "Keys (Esc closes)")
+  expect tuner.press("q") == before and not tuner.session.has_quit()
+}
+
+test "an incident that's listed twice counts twice, and its page once" {
+  var tuner = Tuner(afternoon_of(120, [outage, outage], minute => high_if(is_in_outage(minute))))
+  expect shows(
+    tuner.screen(),
+    each("Caught 2/2", "1 Outage 0s late", "2 Outage 0s late", "1 page in all", "Repeat pages 0"),
+  )
 }
 
 test "a long list scrolls to the incident that was jumped to" {
