@@ -9,7 +9,7 @@ import ./replay { Span }
 import ./rule { Rule }
 import ./search { Findings, Search }
 import ./series { Value }
-import ./steps { Way, moved_threshold, next_hold, next_window }
+import ./steps { Way, moved_threshold, next_hold_or_recovery, next_window }
 import ./study { Study, Trial }
 import ./verdict { Outcome }
 import ./words
@@ -80,13 +80,13 @@ pub fn App.change_window(edit self, way: Way) {
 }
 
 pub fn App.change_hold(edit self, way: Way) {
-  @try_rule(Rule { ..@rule(), hold: next_hold(@rule().hold, way, @study.recording.interval) })
+  hold = next_hold_or_recovery(@rule().hold, way, @study.recording.interval)
+  @try_rule(Rule { ..@rule(), hold })
   if way is :forward { @warn_of_sparse_readings() }
 }
 
-// It steps through the same lengths as the hold.
 pub fn App.change_recovery(edit self, way: Way) {
-  recovery = next_hold(@rule().recovery, way, @study.recording.interval)
+  recovery = next_hold_or_recovery(@rule().recovery, way, @study.recording.interval)
   @try_rule(Rule { ..@rule(), recovery })
   if way is :forward { @warn_of_sparse_readings() }
 }

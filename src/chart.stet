@@ -3,13 +3,13 @@
 import extra/tui { Frame, Style }
 import ./app { App }
 import ./axis
+import ./durations
 import ./plot { Column, Range, Scale }
 import ./replay { Span }
 import ./score { Page, Score }
 import ./series { Value }
 import ./styles
 import ./verdict { Outcome }
-import ./words
 
 // The room for the labels on the left, unless the values need more.
 const usual_margin = axis.usual_width + 1
@@ -18,7 +18,7 @@ const usual_margin = axis.usual_width + 1
 const tick_width = 14
 
 const tick_units =
-  words.durations("1s 5s 15s 1m 5m 15m 30m 1h 2h 3h 6h 12h 1d 2d 4d 7d 14d 30d 90d 365d")
+  durations.parse_list("1s 5s 15s 1m 5m 15m 30m 1h 2h 3h 6h 12h 1d 2d 4d 7d 14d 30d 90d 365d")
 
 pub fn draw(edit frame: Frame, app: App, margin: Size = usual_margin) {
   (width, plot_rows) = (frame.columns - margin, frame.rows - 3 - app.trials().size)

@@ -2,7 +2,7 @@
 part replay_promises
 
 import ./rule { Phase, Rule }
-import ./series { Mean, Series, Value, is_rounding_of, watched }
+import ./series { Mean, Series, Value, is_truncation_of, watched }
 
 // A stretch of time that includes `from`, but not `until`.
 pub data Span { from: Moment, until: Moment }
@@ -116,7 +116,7 @@ pub fn Replay.new(series: Series, rule: Rule) -> Replay {
 
   claim every i, sample in result.samples {
     sample.value == series.readings[i].value
-      and is_rounding_of(sample.average, series.means(rule.window)[i])
+      and is_truncation_of(sample.average, series.means(rule.window)[i])
   }
 
   means = series.means(rule.window)
@@ -142,7 +142,7 @@ pub fn Replay.new(series: Series, rule: Rule) -> Replay {
     }
 
     span = current_span(series, rule, i)
-    samples.push(Sample { span, value: reading.value, average: means[i].rounded(), phase })
+    samples.push(Sample { span, value: reading.value, average: means[i].truncated(), phase })
   }
 
   Replay { samples }

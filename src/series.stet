@@ -87,14 +87,14 @@ pub spec fn watched(series: Series, gap_after: Duration, i: Int) -> Duration {
 // An average that hasn't been divided yet. The total is in a Value's smallest units.
 pub data Mean { total: i128, count: Size } where count >= 1
 
-pub fn Mean.rounded(self) -> Value {
-  claim is_rounding_of(result, self)
+pub fn Mean.truncated(self) -> Value {
+  claim is_truncation_of(result, self)
 
   Value.units(Int(@total / @count))
 }
 
 // Says whether `value` is this average, with the places after the sixth cut off.
-pub spec fn is_rounding_of(value: Value, mean: Mean) -> Bool {
+pub spec fn is_truncation_of(value: Value, mean: Mean) -> Bool {
   cut_off = mean.total - value.units * mean.count
   if mean.total >= 0 { 0 <= cut_off < mean.count } else { -mean.count < cut_off <= 0 }
 }

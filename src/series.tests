@@ -3,7 +3,7 @@ import ./helpers { by_minute, minute }
 fn averages(values: Str, window: Duration) -> Text {
   by_minute(values)
     .means(window)
-    .map(mean => mean.rounded().text().without_trailing_zeros())
+    .map(mean => mean.truncated().text().without_trailing_zeros())
     .join(" ")
 }
 

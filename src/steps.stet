@@ -1,11 +1,13 @@
-// The thresholds, windows and holds that the keys step through, and so those that a search tries.
+// The thresholds, windows, holds and recoveries that the keys step through, and the grid of the
+// first three that a search tries.
+import ./durations
 import ./rule { Length, Rule }
 import ./series { Value }
-import ./words
 
-// The windows and holds that the keys step through, after 0s.
-const lengths = words.durations("1s 2s 5s 10s 15s 30s 1m 2m 3m 4m 5m 6m 8m 10m 12m 15m 20m 30m 45m")
-  + words.durations("1h 90m 2h 3h 4h 6h 12h 1d 2d 3d 7d 14d 30d")
+// The windows, holds and recoveries that the keys step through, after 0s.
+const lengths = durations.parse_list("1s 2s 5s 10s 15s 30s")
+  + durations.parse_list("1m 2m 3m 4m 5m 6m 8m 10m 12m 15m 20m 30m 45m")
+  + durations.parse_list("1h 90m 2h 3h 4h 6h 12h 1d 2d 3d 7d 14d 30d")
 
 pub type Way = forward | back
 
@@ -19,8 +21,9 @@ pub fn next_window(now: Length, way: Way, interval: Duration) -> Length {
   next_length(now, way, length => length > interval)
 }
 
-pub fn next_hold(now: Length, way: Way, interval: Duration) -> Length {
+pub fn next_hold_or_recovery(now: Length, way: Way, interval: Duration) -> Length {
   // Every hold up to one interval pages at the second reading, so the longest stands for them all.
+  // Likewise, every such recovery clears at the second healthy one.
   shortest = lengths.last_where(length => length <= interval) else 0s
   next_length(now, way, length => length >= shortest)
 }
@@ -49,7 +52,11 @@ pub fn Grid.around(rule: Rule, step: Value, interval: Duration) -> Grid {
   Grid {
     thresholds,
     windows: lengths_to_try(rule.window, longest, now => next_window(now, :forward, interval)),
-    holds: lengths_to_try(rule.hold, longest, now => next_hold(now, :forward, interval)),
+    holds: lengths_to_try(
+      rule.hold,
+      longest,
+      now => next_hold_or_recovery(now, :forward, interval),
+    ),
   }
 }
 

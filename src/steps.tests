@@ -1,4 +1,5 @@
 import ./helpers { above_five }
+import ./words
 
 fn written(list: [Length]) -> Text { list.map(length => words.duration(length)).join(" ") }
 

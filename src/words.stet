@@ -1,5 +1,4 @@
 // How numbers, rules and outcomes are put into words.
-import time
 import zone { Zone }
 import ./rule { Rule }
 import ./series { Value }
@@ -9,11 +8,6 @@ import ./verdict { Outcome }
 pub fn number(value: Value) -> Text { value.text().without_trailing_zeros() }
 
 pub fn local_time(at: Moment, local: Zone) -> Text { local.format("%b %d %H:%M", at) }
-
-// Reads a list such as "5m 1h", for a constant.
-pub fn durations(text: Str) -> List<Duration> {
-  text.words().map(word => time.parse_duration(word) else panic("that's a duration"))
-}
 
 // Writes it exactly, as in 1h30m.
 pub fn duration(length: Duration) -> Text {
