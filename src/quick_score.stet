@@ -85,7 +85,8 @@ fn alerts_during(alerts: [Stretch], readings: Stretch) -> (Size, Size) {
   )
 }
 
-spec fn Timeline.micros_in(self, alerts: [Stretch]) -> Int {
+// All the time with data for which these alerts fire.
+spec fn Timeline.micros_of_alerts(self, alerts: [Stretch]) -> Int {
   alerts.sum(
     alert => (@known_before.get(alert.end) else 0) - (@known_before.get(alert.first) else 0)
   )
@@ -120,7 +121,7 @@ spec fn Timeline.is_page(self, page: Page, alerts: [Stretch], i: Int, count: Int
 
 pub fn Timeline.score(self, alerts: [Stretch]) -> Score {
   proved require are_in_order(alerts, @size())
-  claim result.firing_time == 1us * @micros_in(alerts)
+  claim result.firing_time == 1us * @micros_of_alerts(alerts)
     and result.known_time == 1us * @known_before[@pages.size]
   claim result.outcomes.size == @incidents.size and result.pages.size == alerts.size
   claim every j, outcome in result.outcomes { @is_outcome(outcome, alerts, @incidents[j]) }
@@ -128,7 +129,7 @@ pub fn Timeline.score(self, alerts: [Stretch]) -> Score {
 
   var firing = 0
   for i, alert in alerts {
-    invariant firing == @micros_in(alerts[..i])
+    invariant firing == @micros_of_alerts(alerts[..i])
 
     firing += @known_before[alert.end] - @known_before[alert.first]
   }

@@ -134,7 +134,7 @@ spec fn has_lengths_of(timeline: Timeline, samples: [Sample]) -> Bool {
 
 proof fn same_known_time(timeline: Timeline, samples: [Sample], end: Size) {
   require has_lengths_of(timeline, samples), end <= samples.size
-  claim timeline.known_before[end] == micros_in(samples[..end])
+  claim timeline.known_before[end] == micros_with_data(samples[..end])
 
   if end > 0 { same_known_time(timeline, samples, end - 1) }
 }
@@ -157,7 +157,7 @@ proof fn same_totals(
   require count == alerts.size or end <= alerts[count].first
   claim page_times(samples[..end]) == alerts[..count].map(alert => samples[alert.first].span.from)
   claim micros_firing(samples[..end])
-    == timeline.micros_in(alerts[..count])
+    == timeline.micros_of_alerts(alerts[..count])
       - if count > 0 and end < alerts[count - 1].end {
         timeline.known_before[alerts[count - 1].end] - timeline.known_before[end]
       } else {

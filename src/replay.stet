@@ -39,6 +39,15 @@ pub data Sample { span: Span, value: Value, average: Value, phase: Phase }
 
 pub fn Sample.is_page(self) -> Bool { @phase == :firing(@span.from) }
 
+pub spec fn sample_micros(sample: Sample) -> Int {
+  sample.span.until.micros() - sample.span.from.micros()
+}
+
+// All the time that these samples cover, which leaves out any gaps between them.
+pub spec fn micros_with_data(samples: [Sample]) -> Int {
+  samples.sum(sample => sample_micros(sample))
+}
+
 pub type Replay { pub readonly samples: List<Sample> }
   claim is_in_order(@samples) and alerts_are_whole(@samples)
 

@@ -98,10 +98,6 @@ proof fn keeps_firing_longer(series: Series, means: [Mean], rule: Rule, longer: 
   if i >= 0 { keeps_firing_longer(series, means, rule, longer, i - 1) }
 }
 
-spec fn micros_with_data(samples: [Sample]) -> Int {
-  samples.sum(sample => sample.span.until.micros() - sample.span.from.micros())
-}
-
 // An alert never clears early, or on the strength of a gap. Since any reading in breach, there has
 // been a whole recovery of time that has data, not counting that reading's own.
 pub proof fn never_clears_early(series: Series, rule: Rule, breach: Size, i: Size) {

@@ -4,7 +4,7 @@ part quick_score, quick_score_promises
 import zone { Zone }
 import ./alerts { Stretch, are_alerts_of, are_in_order }
 import ./night { Night }
-import ./replay { Replay, Sample, Span }
+import ./replay { Replay, Sample, Span, micros_with_data, sample_micros }
 import ./verdict { Incident, Outcome, fired_during, judge, was_first_to_fire }
 
 pub type PageKind =
@@ -30,12 +30,6 @@ spec fn is_in_order(pages: [Page]) -> Bool {
     every earlier in 0..later { pages[earlier].at <= pages[later].at }
   }
 }
-
-spec fn sample_micros(sample: Sample) -> Int {
-  sample.span.until.micros() - sample.span.from.micros()
-}
-
-spec fn micros_in(samples: [Sample]) -> Int { samples.sum(sample => sample_micros(sample)) }
 
 spec fn micros_firing(samples: [Sample]) -> Int {
   samples.sum(sample => if sample.phase is :firing(_) { sample_micros(sample) } else { 0 })
@@ -100,7 +94,7 @@ pub fn Score.new(replay: Replay, incidents: [Incident], night: Night, local: Zon
       == any incident in incidents { was_first_to_fire(replay, page.at, incident.span) }
   }
 
-  claim result.known_time.micros() == micros_in(replay.samples)
+  claim result.known_time.micros() == micros_with_data(replay.samples)
   claim result.firing_time.micros() == micros_firing(replay.samples)
   claim 0s <= result.firing_time <= result.known_time
 
@@ -111,7 +105,7 @@ pub fn Score.new(replay: Replay, incidents: [Incident], night: Night, local: Zon
   for i, sample in replay.samples {
     invariant is_in_order(pages)
     invariant every page in pages { i > 0 and page.at <= replay.samples[i - 1].span.from }
-    invariant known_time.micros() == micros_in(replay.samples[..i])
+    invariant known_time.micros() == micros_with_data(replay.samples[..i])
     invariant firing_time.micros() == micros_firing(replay.samples[..i])
 
     // The samples don't overlap, so their total is too small to be clamped.
