@@ -1,5 +1,8 @@
 // A quick way to find when a rule fires, for a search. Rules that differ only in their hold have
 // the same breaches and recoveries, so the readings are gone through once for all of them.
+//
+// A clock gives the time that has counted by each reading. The hold and the recovery have one each,
+// since an empty row pauses only the recovery. A function that takes a plain `clock` serves both.
 part alerts_promises
 
 import ./replay { Replay, Sample, due_phase, lasted, recovered }
@@ -19,17 +22,25 @@ pub spec fn are_in_order(stretches: [Stretch], count: Int) -> Bool {
   }
 }
 
-pub spec fn is_clock_of(clock: [Int], series: Series, gap_after: Duration) -> Bool {
-  clock.size == series.readings.size and clock.is_sorted() and every i in 1..clock.size {
-    silence = series.readings[i].at - series.readings[i - 1].at
-    clock[i] == clock[i - 1] + if silence <= gap_after { silence.micros() } else { 0 }
-  }
+pub spec fn is_hold_clock_of(hold_clock: [Int], series: Series, gap_after: Duration) -> Bool {
+  hold_clock.size == series.readings.size
+    and hold_clock.is_sorted()
+    and every i in 1..hold_clock.size {
+      silence = series.readings[i].at - series.readings[i - 1].at
+      hold_clock[i] == hold_clock[i - 1] + if silence <= gap_after { silence.micros() } else { 0 }
+    }
 }
 
-pub spec fn is_recovery_clock_of(clock: [Int], series: Series, gap_after: Duration) -> Bool {
-  clock.size == series.readings.size and clock.is_sorted() and every i in 1..clock.size {
-    clock[i] == clock[i - 1] + watched(series, gap_after, i).micros()
-  }
+pub spec fn is_recovery_clock_of(
+  recovery_clock: [Int],
+  series: Series,
+  gap_after: Duration,
+) -> Bool {
+  recovery_clock.size == series.readings.size
+    and recovery_clock.is_sorted()
+    and every i in 1..recovery_clock.size {
+      recovery_clock[i] == recovery_clock[i - 1] + watched(series, gap_after, i).micros()
+    }
 }
 
 spec fn is_whole_breach(breach: Stretch, means: [Mean], rule: Rule) -> Bool {
@@ -65,32 +76,36 @@ spec fn is_too_short(run: Stretch, clock: [Int], length: Duration) -> Bool {
 pub spec fn are_clearings_of(
   clearings: [Size],
   breaches: [Stretch],
-  clock: [Int],
+  recovery_clock: [Int],
   recovery: Duration,
 ) -> Bool {
-  clearings.size == breaches.size
-    and every i in 0..breaches.size { is_clearing(clearings, i, breaches, clock, recovery) }
+  clearings.size == breaches.size and every i in 0..breaches.size {
+    is_clearing(clearings, i, breaches, recovery_clock, recovery)
+  }
 }
 
 spec fn is_clearing(
   clearings: [Size],
   i: Int,
   breaches: [Stretch],
-  clock: [Int],
+  recovery_clock: [Int],
   recovery: Duration,
 ) -> Bool {
-  if not (0 <= i < min(breaches.size, clearings.size) and clock.size <= 1 << 56) { return false }
-  dip = Stretch { first: breaches[i].end, end: breaches.get(i + 1)?.first else clock.size }
-  dip.first <= clearings[i] <= clock.size
-    and (is_first_to_last(clearings[i], dip, clock, recovery)
-      or (is_too_short(dip, clock, recovery)
-        and clearings[i] == (clearings.get(i + 1) else clock.size)))
+  if not (0 <= i < min(breaches.size, clearings.size) and recovery_clock.size <= 1 << 56) {
+    return false
+  }
+
+  dip = Stretch { first: breaches[i].end, end: breaches.get(i + 1)?.first else recovery_clock.size }
+  dip.first <= clearings[i] <= recovery_clock.size
+    and (is_first_to_last(clearings[i], dip, recovery_clock, recovery)
+      or (is_too_short(dip, recovery_clock, recovery)
+        and clearings[i] == (clearings.get(i + 1) else recovery_clock.size)))
 }
 
 // Returns how much time has counted toward a hold by each reading, since the first. It's in
 // microseconds, which are quicker to subtract than Durations.
-pub fn hold_clock(series: Series, gap_after: Duration) -> List<Int> {
-  claim is_clock_of(result, series, gap_after)
+pub fn build_hold_clock(series: Series, gap_after: Duration) -> List<Int> {
+  claim is_hold_clock_of(result, series, gap_after)
 
   var clock = List<Int>(), counted = 0
   for i, reading in series.readings {
@@ -105,7 +120,7 @@ pub fn hold_clock(series: Series, gap_after: Duration) -> List<Int> {
 }
 
 // The same, for the time that counts toward a recovery.
-pub fn recovery_clock(series: Series, gap_after: Duration) -> List<Int> {
+pub fn build_recovery_clock(series: Series, gap_after: Duration) -> List<Int> {
   claim is_recovery_clock_of(result, series, gap_after)
 
   var clock = List<Int>(), counted = 0
@@ -161,18 +176,22 @@ fn first_to_last(run: Stretch, clock: [Int], length: Duration) -> Size? {
 
 // Returns, for each breach, the reading at which an alert that's firing in it would clear, or the
 // number of readings if it never would.
-pub fn find_clearings(breaches: [Stretch], clock: [Int], recovery: Duration) -> List<Size> {
-  proved require are_in_order(breaches, clock.size) and clock.is_sorted()
-  claim are_clearings_of(result, breaches, clock, recovery)
+pub fn find_clearings(
+  breaches: [Stretch],
+  recovery_clock: [Int],
+  recovery: Duration,
+) -> List<Size> {
+  proved require are_in_order(breaches, recovery_clock.size) and recovery_clock.is_sorted()
+  claim are_clearings_of(result, breaches, recovery_clock, recovery)
 
   var clearings = List<Size>.filled(breaches.size, 0)
-  var clearing = clock.size, next_breach = clock.size
+  var clearing = recovery_clock.size, next_breach = recovery_clock.size
   for i, breach in reverse breaches {
-    invariant clearing == (clearings.get(i) else clock.size)
-    invariant next_breach == (breaches.get(i)?.first else clock.size)
+    invariant clearing == (clearings.get(i) else recovery_clock.size)
+    invariant next_breach == (breaches.get(i)?.first else recovery_clock.size)
 
     dip = Stretch { first: breach.end, end: next_breach }
-    clearing = first_to_last(dip, clock, recovery) else clearing
+    clearing = first_to_last(dip, recovery_clock, recovery) else clearing
     clearings[i] = clearing
     next_breach = breach.first
   }
@@ -185,23 +204,23 @@ pub fn find_clearings(breaches: [Stretch], clock: [Int], recovery: Duration) -> 
 pub fn find_alerts(
   breaches: [Stretch],
   clearings: [Size],
-  clock: [Int],
+  hold_clock: [Int],
   hold: Duration,
 ) -> List<Stretch> {
-  proved require are_in_order(breaches, clock.size) and clock.is_sorted()
+  proved require are_in_order(breaches, hold_clock.size) and hold_clock.is_sorted()
   proved require clearings.size == breaches.size
-    and every i, breach in breaches { breach.end <= clearings[i] <= clock.size }
-  claim are_in_order(result, clock.size)
+    and every i, breach in breaches { breach.end <= clearings[i] <= hold_clock.size }
+  claim are_in_order(result, hold_clock.size)
   claim every alert in result {
     any i, breach in breaches {
-      is_first_to_last(alert.first, breach, clock, hold) and alert.end == clearings[i]
+      is_first_to_last(alert.first, breach, hold_clock, hold) and alert.end == clearings[i]
     }
   }
 
   claim every i, breach in breaches {
-    is_too_short(breach, clock, hold) or any alert in result {
+    is_too_short(breach, hold_clock, hold) or any alert in result {
       alert.has(breach.first)
-        or (is_first_to_last(alert.first, breach, clock, hold) and alert.end == clearings[i])
+        or (is_first_to_last(alert.first, breach, hold_clock, hold) and alert.end == clearings[i])
     }
   }
 
@@ -211,7 +230,7 @@ pub fn find_alerts(
     invariant every alert in alerts { i > 0 and alert.first < breaches[i - 1].end }
 
     if breach.first < cleared { continue }
-    page = first_to_last(breach, clock, hold) else continue
+    page = first_to_last(breach, hold_clock, hold) else continue
     cleared = clearings[i]
     alerts.push(Stretch { first: page, end: cleared })
   }

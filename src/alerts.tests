@@ -3,8 +3,8 @@ import ./rule { Direction }
 
 fn alerts_of(series: Series, rule: Rule) -> List<Stretch> {
   breaches = find_breaches(series.means(rule.window), rule)
-  clearings = find_clearings(breaches, recovery_clock(series, rule.gap_after), rule.recovery)
-  find_alerts(breaches, clearings, hold_clock(series, rule.gap_after), rule.hold)
+  clearings = find_clearings(breaches, build_recovery_clock(series, rule.gap_after), rule.recovery)
+  find_alerts(breaches, clearings, build_hold_clock(series, rule.gap_after), rule.hold)
 }
 
 test "an alert runs from its page to the end of its breach, and a gap doesn't count toward the hold" {

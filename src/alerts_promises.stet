@@ -56,27 +56,27 @@ pub proof fn alerts_match_replay(
   rule: Rule,
   breaches: [Stretch],
   clearings: [Size],
-  clock: [Int],
-  dip_clock: [Int],
+  hold_clock: [Int],
+  recovery_clock: [Int],
 ) {
   require are_breaches_of(breaches, series.means(rule.window), rule)
-  require is_clock_of(clock, series, rule.gap_after)
-  require is_recovery_clock_of(dip_clock, series, rule.gap_after)
-  require are_clearings_of(clearings, breaches, dip_clock, rule.recovery)
+  require is_hold_clock_of(hold_clock, series, rule.gap_after)
+  require is_recovery_clock_of(recovery_clock, series, rule.gap_after)
+  require are_clearings_of(clearings, breaches, recovery_clock, rule.recovery)
   claim are_alerts_of(
-    find_alerts(breaches, clearings, clock, rule.hold),
+    find_alerts(breaches, clearings, hold_clock, rule.hold),
     Replay.new(series, rule).samples,
   )
 
   means = series.means(rule.window)
-  alerts = find_alerts(breaches, clearings, clock, rule.hold)
+  alerts = find_alerts(breaches, clearings, hold_clock, rule.hold)
   prove every n, breach in breaches {
     runs_until_recovered(Stretch { first: breach.first, end: clearings[n] }, series, means, rule)
   } by {
-    clears_when_recovered(series, means, rule, breaches, clearings, dip_clock, n)
+    clears_when_recovered(series, means, rule, breaches, clearings, recovery_clock, n)
   }
 
-  alerts_are_due(series, means, rule, breaches, clearings, clock)
+  alerts_are_due(series, means, rule, breaches, clearings, hold_clock)
   prove every i in 0..means.size { is_phase_of(alerts, series, means, rule, i) } by {
     phase_follows_alerts(alerts, series, means, rule, i)
   }
@@ -88,9 +88,9 @@ proof fn alerts_are_due(
   rule: Rule,
   breaches: [Stretch],
   clearings: [Size],
-  clock: [Int],
+  hold_clock: [Int],
 ) {
-  require means.size == series.readings.size, is_clock_of(clock, series, rule.gap_after)
+  require means.size == series.readings.size, is_hold_clock_of(hold_clock, series, rule.gap_after)
   require are_breaches_of(breaches, means, rule), clearings.size == breaches.size
   require every n, breach in breaches {
     breach.end <= clearings[n]
@@ -102,14 +102,15 @@ proof fn alerts_are_due(
       )
   }
 
-  claim are_due(find_alerts(breaches, clearings, clock, rule.hold), series, means, rule)
+  claim are_due(find_alerts(breaches, clearings, hold_clock, rule.hold), series, means, rule)
 
   prove every breach in breaches {
     every i in breach.first..breach.end {
-      has_held(series, means, rule, i) == (clock[i] - clock[breach.first] >= rule.hold.micros())
+      has_held(series, means, rule, i)
+        == (hold_clock[i] - hold_clock[breach.first] >= rule.hold.micros())
     }
   } by {
-    lasted_by_clock(series, means, rule, clock, breach, i)
+    lasted_by_clock(series, means, rule, hold_clock, breach, i)
   }
 }
 
@@ -141,12 +142,13 @@ proof fn clears_when_recovered(
   rule: Rule,
   breaches: [Stretch],
   clearings: [Size],
-  clock: [Int],
+  recovery_clock: [Int],
   n: Size,
 ) {
-  require means.size == series.readings.size, is_recovery_clock_of(clock, series, rule.gap_after)
+  require means.size == series.readings.size,
+    is_recovery_clock_of(recovery_clock, series, rule.gap_after)
   require are_breaches_of(breaches, means, rule), n < breaches.size
-  require are_clearings_of(clearings, breaches, clock, rule.recovery)
+  require are_clearings_of(clearings, breaches, recovery_clock, rule.recovery)
   decreases breaches.size - n
   claim runs_until_recovered(
     Stretch { first: breaches[n].first, end: clearings[n] },
@@ -160,13 +162,14 @@ proof fn clears_when_recovered(
   // All of the dip after this breach is healthy, so only the clock decides where it has recovered.
   prove every i in first..end { not rule.is_breached_by(means[i]) }
   prove every i in first..end {
-    has_recovered(series, means, rule, i) == (clock[i] - clock[first] >= rule.recovery.micros())
+    has_recovered(series, means, rule, i)
+      == (recovery_clock[i] - recovery_clock[first] >= rule.recovery.micros())
   } by {
-    recovered_by_clock(series, means, rule, clock, first, i)
+    recovered_by_clock(series, means, rule, recovery_clock, first, i)
   }
 
   if n + 1 < breaches.size {
-    clears_when_recovered(series, means, rule, breaches, clearings, clock, n + 1)
+    clears_when_recovered(series, means, rule, breaches, clearings, recovery_clock, n + 1)
   }
 }
 
@@ -174,31 +177,36 @@ proof fn lasted_by_clock(
   series: Series,
   means: [Mean],
   rule: Rule,
-  clock: [Int],
+  hold_clock: [Int],
   breach: Stretch,
   i: Size,
 ) {
-  require means.size == series.readings.size, is_clock_of(clock, series, rule.gap_after)
+  require means.size == series.readings.size, is_hold_clock_of(hold_clock, series, rule.gap_after)
   require is_whole_breach(breach, means, rule), breach.has(i)
-  claim lasted(series, means, rule, i).micros() == clock[i] - clock[breach.first]
+  claim lasted(series, means, rule, i).micros() == hold_clock[i] - hold_clock[breach.first]
   claim lasted(series, means, rule, i) <= series.readings[i].at - series.readings[breach.first].at
 
-  if i > breach.first { lasted_by_clock(series, means, rule, clock, breach, i - 1) }
+  if i > breach.first {
+    lasted_by_clock(series, means, rule, hold_clock, breach, i - 1)
+  }
 }
 
 proof fn recovered_by_clock(
   series: Series,
   means: [Mean],
   rule: Rule,
-  clock: [Int],
+  recovery_clock: [Int],
   first: Size,
   i: Size,
 ) {
-  require means.size == series.readings.size, is_recovery_clock_of(clock, series, rule.gap_after)
+  require means.size == series.readings.size,
+    is_recovery_clock_of(recovery_clock, series, rule.gap_after)
   require 0 < first <= i < means.size, rule.is_breached_by(means[first - 1])
   require every each in first..=i { not rule.is_breached_by(means[each]) }
-  claim recovered(series, means, rule, i).micros() == clock[i] - clock[first]
+  claim recovered(series, means, rule, i).micros() == recovery_clock[i] - recovery_clock[first]
   claim recovered(series, means, rule, i) <= series.readings[i].at - series.readings[first].at
 
-  if i > first { recovered_by_clock(series, means, rule, clock, first, i - 1) }
+  if i > first {
+    recovered_by_clock(series, means, rule, recovery_clock, first, i - 1)
+  }
 }

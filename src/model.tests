@@ -1,7 +1,9 @@
 // A slow model of a whole trial, which lives through it tick by tick and shares no code with the
 // program. Readings come at uneven times, and the gap limit, the night and the zone all vary.
 import zone
-import ./alerts { find_alerts, find_breaches, find_clearings, hold_clock, recovery_clock }
+import ./alerts {
+  build_hold_clock, build_recovery_clock, find_alerts, find_breaches, find_clearings,
+}
 import ./night { Night }
 import ./replay { Replay, Span }
 import ./rule { Direction, Rule }
@@ -192,7 +194,7 @@ test "a score matches a monitor that lives through uneven readings" (
   // A search gets the same score, from a timeline that it made with some other rule.
   other = Replay.new(series, Rule { ..rule, threshold: 0, window: 0s, hold: 0s })
   breaches = find_breaches(series.means(rule.window), rule)
-  clearings = find_clearings(breaches, recovery_clock(series, rule.gap_after), rule.recovery)
-  alerts = find_alerts(breaches, clearings, hold_clock(series, rule.gap_after), rule.hold)
+  clearings = find_clearings(breaches, build_recovery_clock(series, rule.gap_after), rule.recovery)
+  alerts = find_alerts(breaches, clearings, build_hold_clock(series, rule.gap_after), rule.hold)
   expect Timeline.new(other, incidents, night, local).score(alerts) == found
 }

@@ -1,9 +1,9 @@
 // Tries every rule in a grid, a few at a time, so that the screen can answer keys in between.
 import cores
 import ./alerts {
-  Stretch, alerts_match_replay, are_alerts_of, are_breaches_of, are_clearings_of,
-  is_recovery_clock_of, find_alerts, find_breaches, find_clearings, hold_clock, is_clock_of,
-  recovery_clock,
+  Stretch, alerts_match_replay, are_alerts_of, are_breaches_of, are_clearings_of, build_hold_clock,
+  build_recovery_clock, find_alerts, find_breaches, find_clearings, is_hold_clock_of,
+  is_recovery_clock_of,
 }
 import ./figures { Figures }
 import ./night { Night }
@@ -22,7 +22,7 @@ pub type Search {
   pub readonly night: Night,
   start: Rule,
   timeline: Frozen<Timeline>,
-  clock: Frozen<List<Int>>,
+  hold_clock: Frozen<List<Int>>,
   recovery_clock: Frozen<List<Int>>,
   // A pass through the readings takes one window and threshold, and tries every hold.
   passes: List<(Length, Value)>,
@@ -35,7 +35,7 @@ pub type Search {
   // What's kept from one rule to the next is never out of date.
   claim @study.recording.series.means(@window) returns _
     and @means.value == @study.recording.series.means(@window)
-  claim is_clock_of(@clock.value, @study.recording.series, @start.gap_after)
+  claim is_hold_clock_of(@hold_clock.value, @study.recording.series, @start.gap_after)
   claim is_recovery_clock_of(@recovery_clock.value, @study.recording.series, @start.gap_after)
   claim Replay.new(@study.recording.series, @start) returns _
     and @timeline.is_for(
@@ -88,8 +88,8 @@ pub fn Search.new(study: Frozen<Study>, current: Trial, step: Value, night: Nigh
     night,
     start: current.rule,
     timeline: Frozen.of(Timeline.new(current.replay, study.incidents, night, study.local)),
-    clock: Frozen.of(hold_clock(series, current.rule.gap_after)),
-    recovery_clock: Frozen.of(recovery_clock(series, current.rule.gap_after)),
+    hold_clock: Frozen.of(build_hold_clock(series, current.rule.gap_after)),
+    recovery_clock: Frozen.of(build_recovery_clock(series, current.rule.gap_after)),
     passes: grid.windows.flat_map(window => grid.thresholds.map(threshold => (window, threshold))),
     means: Frozen.of(series.means(0s)),
   }
@@ -136,12 +136,12 @@ fn Search.try_rule(self, rule: Rule, breaches: [Stretch], clearings: [Size]) -> 
   proved require are_clearings_of(clearings, breaches, @recovery_clock.value, rule.recovery)
   claim result.rule == rule and is_true_of(result, @study.value, @night)
 
-  alerts = find_alerts(breaches, clearings, @clock.value, rule.hold)
+  alerts = find_alerts(breaches, clearings, @hold_clock.value, rule.hold)
   score = @timeline.score(alerts)
   prove if Trial.new(@study.value, rule, @night) returns trial { score == trial.score } by {
     replay = Trial.new(@study.value, rule, @night).replay
     alerts_match_replay(
-      @study.recording.series, rule, breaches, clearings, @clock.value, @recovery_clock.value,
+      @study.recording.series, rule, breaches, clearings, @hold_clock.value, @recovery_clock.value,
     )
     prove are_alerts_of(alerts, replay.samples)
 
