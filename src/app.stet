@@ -2,12 +2,13 @@
 part finder, navigation
 
 import ./figures { Figures }
+import ./findings { Findings }
 import ./input
 import ./night { Night }
 import ./pace
 import ./replay { Span }
 import ./rule { Rule }
-import ./search { Findings, Search }
+import ./search { Search }
 import ./series { Value }
 import ./steps { Way, moved_threshold, next_hold_or_recovery, next_window }
 import ./study { Study, Trial }

@@ -2,8 +2,9 @@
 import extra/term_ui as ui
 import extra/tui
 import ./app { App }
+import ./findings { Findings }
 import ./rule_table { RuleTable, mark_width }
-import ./search { Findings, Search }
+import ./search { Search }
 import ./styles
 import ./words
 

@@ -6,12 +6,13 @@ import ./alerts {
   is_recovery_clock_of,
 }
 import ./figures { Figures }
+import ./findings { Findings, is_in_grid, is_true_of, is_variant_of }
 import ./night { Night }
 import ./replay { Replay }
 import ./rule { Length, Rule }
 import ./score { Timeline, quick_score_is_exact, times_rise }
 import ./series { Mean, Value }
-import ./shortlist { Candidate, beats, shortlist }
+import ./shortlist { Candidate }
 import ./steps { Grid }
 import ./study { Study, Trial }
 
@@ -63,13 +64,6 @@ spec fn are_holds_of(
 ) -> Bool {
   found.size == holds.size and every i, hold in holds {
     found[i].rule == Rule { ..start, window: pass.0, threshold: pass.1, hold }
-  }
-}
-
-// Says whether these figures are what the rule would score on the main screen.
-spec fn is_true_of(candidate: Candidate, study: Study, night: Night) -> Bool {
-  if Trial.new(study, candidate.rule, night) returns trial {
-    candidate.figures == Figures.new(trial.score)
   }
 }
 
@@ -154,143 +148,36 @@ fn Search.try_rule(self, rule: Rule, breaches: [Stretch], clearings: [Size]) -> 
   Candidate { rule, figures: Figures.new(score) }
 }
 
-// The rules that are worth choosing between, and where they were looked for.
-pub data Findings {
-  rows: List<Candidate>,
-  grid: Grid,
-  // Whether there's reason to look for better rules outside the grid's thresholds.
-  may_lie_beyond: Bool,
-}
-
-spec fn holds_up_to(row: Candidate, other: Rule, study: Study, night: Night) -> Bool {
-  if Trial.new(study, other, night) returns trial {
-    not beats(Figures.new(trial.score), row.figures)
-  }
-}
-
-// Says whether none of the grid's rules, scored as on the main screen, beats this one.
-spec fn is_unbeaten(row: Candidate, grid: Grid, study: Study, night: Night) -> Bool {
-  every window in grid.windows {
-    every threshold in grid.thresholds {
-      every hold in grid.holds {
-        holds_up_to(row, Rule { ..row.rule, window, threshold, hold }, study, night)
-      }
-    }
-  }
-}
-
-pub spec fn Findings.is_for(self, study: Study, night: Night) -> Bool {
-  every row in @rows {
-    is_true_of(row, study, night) and is_unbeaten(row, @grid, study, night)
-  }
-}
-
-spec fn is_flawless(figures: Figures, study: Study) -> Bool {
-  figures.detected == study.incidents.size
-    and figures.noise() == 0
-    and figures.total_lag_micros == 0
-}
-
-spec fn ties(a: Figures, b: Figures) -> Bool {
-  a.noise() == b.noise() and a.detected == b.detected and a.total_lag_micros == b.total_lag_micros
-}
-
-spec fn is_at_edge(threshold: Value, grid: Grid) -> Bool {
-  threshold == grid.thresholds.first() or threshold == grid.thresholds.last()
-}
-
-spec fn differs_from(row: Candidate, other: Rule, study: Study, night: Night) -> Bool {
-  if Trial.new(study, other, night) returns trial {
-    not ties(Figures.new(trial.score), row.figures)
-  }
-}
-
-// Says whether no rule at the grid's edge, scored as on the main screen, ties with this one.
-spec fn is_clear_of_edge(row: Candidate, grid: Grid, study: Study, night: Night) -> Bool {
-  every window in grid.windows {
-    every threshold in grid.thresholds {
-      every hold in grid.holds {
-        if is_at_edge(threshold, grid) {
-          differs_from(row, Rule { ..row.rule, window, threshold, hold }, study, night)
-        }
-      }
-    }
-  }
-}
-
 pub fn Search.findings(self) -> Findings {
   require @is_finished()
   claim result.grid == @grid and result.is_for(@study.value, @night)
+  claim result.advises_well(@study.value, @night)
   claim result.rows.is_empty() == every found in @tried {
     every each in found.value { each.figures.detected == 0 }
   }
 
-  // The user isn't sent past a rule that can't be bettered. Otherwise, they're told to look further
-  // unless no rule at the edge does as well as a listed one.
-  claim if any row in result.rows { is_flawless(row.figures, @study.value) } {
-    not result.may_lie_beyond
-  } else {
-    result.may_lie_beyond
-      or every row in result.rows { is_clear_of_edge(row, @grid, @study.value, @night) }
-  }
-
-  tried = @tried.flat_map(found => found.value)
-  prove every each in tried {
-    is_true_of(each, @study.value, @night)
-      and each.rule.direction == @start.direction
-      and each.rule.recovery == @start.recovery
-      and each.rule.gap_after == @start.gap_after
-  }
-
-  prove every window in @grid.windows {
-    every threshold in @grid.thresholds {
-      every h, hold in @grid.holds {
-        any each in tried { each.rule == Rule { ..@start, window, threshold, hold } }
-      }
-    }
-  } by {
-    if @passes.find((window, threshold)) is some(pass) { prove tried.has(@tried[pass].value[h]) }
-  }
-
-  rows = shortlist(tried, @start.threshold)
-  prove every row in rows {
-    every window in @grid.windows {
-      every threshold in @grid.thresholds {
-        every hold in @grid.holds {
-          holds_up_to(row, Rule { ..row.rule, window, threshold, hold }, @study.value, @night)
-        }
-      }
-    }
-  } by {
-    rule = Rule { ..@start, window, threshold, hold }
-    prove rule == Rule { ..row.rule, window, threshold, hold }
-    prove any each in tried { each.rule == rule }
-  }
-
-  prove every row in rows {
-    every window in @grid.windows {
-      every threshold in @grid.thresholds {
-        every hold in @grid.holds {
-          any each in tried { each.rule == Rule { ..row.rule, window, threshold, hold } }
-        }
-      }
-    }
-  } by {
-    prove Rule { ..@start, window, threshold, hold } == Rule { ..row.rule, window, threshold, hold }
-  }
-
-  Findings { rows, grid: @grid, may_lie_beyond: may_lie_beyond(rows, tried, @grid, @study.value) }
+  Findings.new(@candidates(), @grid, @start.threshold, @study.value)
 }
 
-fn may_lie_beyond(rows: [Candidate], tried: [Candidate], grid: Grid, study: Study) -> Bool {
-  claim result
-    == (not (any row in rows { is_flawless(row.figures, study) }) and any each in tried {
-      is_at_edge(each.rule.threshold, grid) and any row in rows { ties(each.figures, row.figures) }
-    })
+// Returns what all the passes found. The findings can speak for the whole grid because its rules
+// are all here, with their true figures.
+fn Search.candidates(self) -> List<Candidate> {
+  require @is_finished()
+  claim every each in result {
+    is_true_of(each, @study.value, @night) and is_variant_of(each.rule, @start)
+  }
 
-  if rows.any(row => row.merit() == (0, -study.incidents.size, 0)) { return false }
+  claim every rule: Rule {
+    if is_in_grid(rule, @grid, @start) {
+      any each in result { each.rule == rule }
+    }
+  } by {
+    // Each rule is in its pass, at the place of its hold. Saying so keeps the proof quick.
+    if @passes.find((rule.window, rule.threshold)) is some(pass)
+        and @grid.holds.find(rule.hold) is some(place) {
+      prove result.has(@tried[pass].value[place])
+    }
+  }
 
-  // Ties go to the threshold that's nearest the middle, so a rule at the edge is seldom listed.
-  edges = [grid.thresholds.first(), grid.thresholds.last()]
-  tried.any(each => edges.has(each.rule.threshold) and rows.any(row => row.merit() == each.merit()))
+  @tried.flat_map(found => found.value)
 }
