@@ -2,23 +2,16 @@
 // and the times. A column can cover hours, so a lane marks it if anything at all happens in it.
 import extra/tui { Frame, Style }
 import ./app { App }
-import ./axis
-import ./durations
-import ./plot { Column, Range, Scale }
+import ./plot { Column, Scale }
 import ./replay { Span }
 import ./score { Page, Score }
-import ./series { Value }
 import ./styles
+import ./time_axis
+import ./value_axis { Level, ValueAxis }
 import ./verdict { Outcome }
 
 // The room for the labels on the left, unless the values need more.
-const usual_margin = axis.usual_width + 1
-
-// The room for each label on the time axis.
-const tick_width = 14
-
-const tick_units =
-  durations.parse_list("1s 5s 15s 1m 5m 15m 30m 1h 2h 3h 6h 12h 1d 2d 4d 7d 14d 30d 90d 365d")
+const usual_margin = value_axis.usual_width + 1
 
 pub fn draw(edit frame: Frame, app: App, margin: Size = usual_margin) {
   (width, plot_rows) = (frame.columns - margin, frame.rows - 3 - app.trials().size)
@@ -28,14 +21,13 @@ pub fn draw(edit frame: Frame, app: App, margin: Size = usual_margin) {
 
   slots = List.filled_by(width, i => app.view.part(i, width))
   columns = plot.columns_across(app.current.replay, app.view, width)
-  scale = scale_for(app, columns, plot_rows)
-  labels = value_labels(app, scale)
-  needed = (labels.map(label => label.text.size).max() else 0) + 1
+  axis = ValueAxis.new(thresholds_of(app), columns, plot_rows)
+  needed = axis.width() + 1
   if needed > margin { return draw(edit frame, app, needed) }
 
   draw_incidents(edit frame, margin, app, slots)
-  draw_plot(edit frame, margin, app, slots, columns, scale)
-  for label in labels {
+  draw_plot(edit frame, margin, app, slots, columns, axis.scale)
+  for label in axis.labels {
     put_label(edit frame, margin, 1 + label.row, label.text, label.style)
   }
 
@@ -107,34 +99,10 @@ fn draw_incidents(edit frame: Frame, margin: Size, app: App, slots: [Span]) {
 }
 
 // Returns each rule's threshold. The current one comes last, so that it's drawn on top.
-fn levels_of(app: App) -> List<(Value, Style)> {
-  var levels: List<(Value, Style)> = [(app.rule().threshold, styles.setting)]
-  if app.pinned is some(other) { levels.insert(0, (other.rule.threshold, styles.pinned)) }
-  levels
-}
-
-fn scale_for(app: App, columns: [Column], rows: Size) -> Scale {
-  var range = Range.of(app.rule().threshold)
-  for column in columns { range = column.widen(range) }
-  for (level, _) in levels_of(app) { range = range.including(level) }
-  Scale { range, rows }
-}
-
-data ValueLabel { row: Int, text: Text, style: Style }
-
-// Labels the scale's ends and the thresholds. Where some share a row, the last of them has it.
-fn value_labels(app: App, scale: Scale) -> List<ValueLabel> {
-  ends: List<(Value, Style)> = [(scale.range.low, styles.quiet), (scale.range.high, styles.quiet)]
-  var by_row = Map<Int, (Value, Style)>()
-  for (value, style) in ends + levels_of(app) { by_row[scale.row(value)] = (value, style) }
-
-  shown = by_row.values().sorted_by(((value, _)) => scale.row(value))
-  texts = axis.labels(shown.map(((value, _)) => value))
-  List.filled_by(shown.size, i => ValueLabel {
-    row: scale.row(shown[i].0),
-    text: texts[i],
-    style: shown[i].1,
-  })
+fn thresholds_of(app: App) -> List<Level> {
+  current = Level { value: app.rule().threshold, style: styles.setting }
+  other = app.pinned else return [current]
+  [Level { value: other.rule.threshold, style: styles.pinned }, current]
 }
 
 fn draw_plot(
@@ -145,7 +113,7 @@ fn draw_plot(
   columns: [Column],
   scale: Scale,
 ) {
-  levels = levels_of(app)
+  thresholds = thresholds_of(app)
   for i, column in columns {
     is_shaded = app.study.incidents.any(incident => incident.span.overlaps(slots[i]))
     background: tui.Color = if is_shaded { styles.shade } else { :usual }
@@ -155,8 +123,9 @@ fn draw_plot(
       frame.put(x, row, filler, Style { ..styles.reading, background })
     }
 
-    for (level, style) in levels {
-      frame.put(x, 1 + scale.row(level), scale.level_line(level), Style { ..style, background })
+    for level in thresholds {
+      line = scale.level_line(level.value)
+      frame.put(x, 1 + scale.row(level.value), line, Style { ..level.style, background })
     }
 
     column.draw(edit frame, (x, 1), scale, background)
@@ -210,27 +179,7 @@ fn draw_pages(
 fn draw_times(edit frame: Frame, margin: Size, row: Int, app: App, slots: [Span]) {
   local = app.study.local
   put_label(edit frame, margin, row, tui.truncate(local.format("%Z", app.view.from), margin - 1))
-  room = slots[0].length() * tick_width
-  unit = tick_units.first_where(each => each >= room) else room
-  pattern = if unit >= 720h {
-    "%F"
-  } else if unit >= 24h {
-    "%b %d"
-  } else if unit >= 1m {
-    "%b %d %H:%M"
-  } else {
-    "%T"
-  }
-
-  var free_from = 0
-  for column, slot in slots {
-    // A tick falls on a round time by the local clock.
-    since_epoch = slot.from - Moment.epoch() + 1s * local.offset_at(slot.from).seconds
-    tick = slot.from + 1us * (-since_epoch.micros()).floor_mod(unit.micros())
-    if tick >= slot.until or column < free_from { continue }
-
-    label = local.format(pattern, tick)
-    free_from = column + label.size + 2
-    if free_from - 1 <= slots.size { frame.put(margin + column, row, "╵{label}", styles.quiet) }
+  for tick in time_axis.ticks(slots, local) {
+    frame.put(margin + tick.column, row, tick.text, styles.quiet)
   }
 }

@@ -5,6 +5,7 @@ import ./night { usual_night }
 import ./rule { Rule }
 import ./steps { Way }
 import ./study { Study }
+import ./series { Value }
 
 fn chart_of(app: App, columns: Int, rows: Int = 6) -> Frame {
   var frame = Frame.new((usual_margin + columns, rows))
