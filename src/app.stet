@@ -3,9 +3,9 @@ part finder, navigation
 
 import ./figures { Figures }
 import ./findings { Findings }
+import ./gap_warning
 import ./input
 import ./night { Night }
-import ./pace
 import ./replay { Span }
 import ./rule { Rule }
 import ./search { Search }
@@ -92,12 +92,9 @@ pub fn App.change_recovery(edit self, way: Way) {
   if way is :forward { @warn_of_sparse_readings() }
 }
 
-// Where every silence is a gap, a hold or a recovery removes pages just because it never ends.
-pub fn App.warn_of_sparse_readings(edit self) {
-  (readings, limit) = (@study.recording.series.readings[..], @rule().gap_after)
-  first = pace.find_sparse_stretch(readings, limit) else return
-  from = words.local_time(readings[first].at, @study.local)
-  @notice = "From {from}, readings come further apart than the gap limit of {words.duration(limit)}, so holds and recoveries can't run there. Raise the limit with --gap."
+fn App.warn_of_sparse_readings(edit self) {
+  warning = gap_warning.for_sparse_readings(@study.value, @rule().gap_after) else return
+  @notice = warning
 }
 
 pub fn App.flip_direction(edit self) {

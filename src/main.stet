@@ -11,6 +11,7 @@ import extra/term_ui as ui
 import ./app { App }
 import ./demo
 import ./dialogs
+import ./gap_warning
 import ./input
 import ./night { Night, usual_night }
 import ./rule { Interval, Rule }
@@ -80,18 +81,10 @@ fn load(options: Options) -> App {
   }
 
   rule = Rule { ..start, gap_after: options.gap else start.gap_after }
+  warning = gap_warning.at_start(study, rule.gap_after, is_from_option: options.gap is not none)
   var app = App.new(study, rule, step, options.night else night)
-  app.warn_of_sparse_readings()
-  if app.notice.is_empty() and options.gap is none { warn_of_other_pace(edit app) }
+  app.notice = warning else ""
   app
-}
-
-// The limit was guessed from the opening rows, or saved from what may be another file. If most rows
-// come at another pace, it may take every silence for a gap, or overlook a lost reading.
-fn warn_of_other_pace(edit app: App) {
-  (usual, limit) = (app.study.recording.interval, app.rule().gap_after)
-  if usual <= limit < usual * 2 { return }
-  app.notice = "Most rows are {words.duration(usual)} apart, but the gap limit is {words.duration(limit)}. Set it with --gap."
 }
 
 fn Options.save_path(self) -> Path {
