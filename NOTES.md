@@ -31,7 +31,7 @@ These are the ones that neither SPEC.md nor README.md gives.
 - The rule is only checked when a reading arrives, and that reading's state stands until the next one or a gap. An average that equals the threshold is healthy.
 - The window ends at the latest reading, and leaves out one that's exactly a window old. At the start, or after a gap, it averages however few readings it has.
 - The keys step through round windows, holds and recoveries from 1s to 30d, and skip the short ones that would change nothing at the usual interval. The recovery starts at 0s, and has the same steps as the hold. A rule file can give any other lengths, but no negative one.
-- The first threshold, its step and a guessed gap limit are plain settings once they've been suggested. The gap limit is saved with the rule, and `--gap` and `--night` override a saved rule's.
+- The first threshold's step is suggested from the whole file, as the threshold is. They and a guessed gap limit are then plain settings. The gap limit is saved with the rule, and `--gap` and `--night` override a saved rule's.
 - Quitting doesn't save, but prints the last rule. The program won't start if it would save over its readings or incidents.
 
 ### The score

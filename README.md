@@ -1,5 +1,65 @@
 # Alert Threshold Tuner
-Replays recorded metrics against an alert rule in your terminal, and shows which incidents it catches, how late, and who gets woken for nothing.
+This program helps an on-call engineer to choose an alert rule. You give it a metric's recorded readings and a list of the real incidents. It replays the readings against a rule in your terminal, and shows which incidents the rule catches, how late, and who gets woken for nothing. You change the rule with single keys, and save the one that you like.
+
+## A first example
+The folder example has two small files. The first, readings.csv, has a time and a value in each row. The latency spikes harmlessly at 03:02, and then stays high from 03:06.
+
+    time,latency ms
+    2026-06-01 03:00,210
+    2026-06-01 03:01,205
+    2026-06-01 03:02,640
+    2026-06-01 03:03,215
+    2026-06-01 03:04,208
+    2026-06-01 03:05,220
+    2026-06-01 03:06,610
+    2026-06-01 03:07,680
+    2026-06-01 03:08,655
+    2026-06-01 03:09,630
+    2026-06-01 03:10,230
+    2026-06-01 03:11,210
+
+The second, incidents.csv, has a start, an end and perhaps a name for each incident.
+
+    start,end,name
+    2026-06-01 03:06,2026-06-01 03:10,DB failover
+
+From the top of the project, in a terminal of 80 by 24 or more, build the program and open them:
+
+    stet build
+    tmp/main example/readings.csv example/incidents.csv --save tmp/rule.json
+
+1. Press `t`, type `500` and press Enter. The rule now pages when a reading is above 500. It catches the incident at once, but the spike sends a needless page in the night.
+2. Press `p` to pin that rule, so that you can compare it with the next.
+3. Press `h`, so that a breach has to last for a minute before it pages.
+
+The score below the chart shows that the needless page has gone, and that the real one comes a minute later:
+
+                         now pinned  Incidents     now              pinned
+    ▲ Caught             1/1    1/1  1 DB failover 1m late          0s late
+       already firing      0      0
+      Missed               0      0
+      Worst delay         1m     0s
+    ! Needless pages       0      1
+    ☾  at night            0      1
+    △ Repeat pages         0      0
+    ━ Time firing      25.0%  41.7%
+
+Press `s` to save the rule, and `q` to quit. The file tmp/rule.json now holds this:
+
+    {
+      "direction": "above",
+      "threshold": 500.000000,
+      "window_seconds": 0,
+      "hold_seconds": 60,
+      "recovery_seconds": 0,
+      "gap_after_seconds": 90,
+      "night": "22:00-07:00"
+    }
+
+To start from that rule next time, add `--rule tmp/rule.json` to the command.
+
+## The screen and the keys
+If you run `tmp/main` with no files, it opens a made-up month, which has more to explore. Here its rule has been tuned, and `m` has jumped to a miss. The rule is on the top line, the chart has lanes for incidents, gaps in the data and pages, and the score is below.
 
     checkout ms above 420 ↑↓ by 10   window 5m w/W   hold 2m h/H   recovery 0s r/R
     incident                        5━━━━━━━━━━━━━━━━━━━━━━━━
@@ -26,13 +86,7 @@ Replays recorded metrics against an alert rule in your terminal, and shows which
     ━ Time firing       0.7%
     m miss i incident n needless +-←→ zoom 0 all f find p pin s save ? help q quit
 
-## Running it
-    stet build
-    tmp/main                                # a made-up month
-    tmp/main readings.csv incidents.csv --night 23-6:30 --save latency.json
-    tmp/main readings.csv incidents.csv --rule latency.json
-
-It's laid out for 80 by 24 or more. Times and night hours are local, so set `TZ` for another zone. Night is 22-7 unless you change it.
+An incident is *caught* if the alert was firing during it, and it's flagged "already firing" if the page came before it began. A page is *needless* if its alert fired during no incident, and a *repeat* if it fired only during incidents that had been caught already.
 
 | Key | What it does |
 |-|-|
@@ -49,6 +103,21 @@ It's laid out for 80 by 24 or more. Times and night hours are local, so set `TZ`
 | `s` | Save the current rule as JSON, to alert-rule.json or the `--save` file |
 | `?` `q` | Help, and quit |
 
+Times and night hours are local, so set `TZ` for another zone. Night is 22-7, unless you change it with `z` or with an option such as `--night 23-6:30`.
+
+## Using your own files
+Write them as in the example. An empty value, `NaN`, `null`, `None`, `NA`, `n/a` or `-` is a missing reading.
+
+Headers are optional, and semicolons, tabs or bars may stand for the commas. A time is ISO 8601, or Unix seconds or milliseconds. A plain number is always Unix time, so write 2026-06-01 and not 20260601. Values are kept to six decimal places, and must be within 9.2e12 of zero.
+
+### Gaps in the data
+A silence of more than 1.5 times the usual interval of the first ten rows is a gap, drawn as ░. If your readings come irregularly or change pace, set that limit yourself, as in `--gap 10m`. Such a silence pauses a breach: it doesn't end it, and doesn't count toward the hold or the recovery. A row with no value starts a gap at once, whatever the limit, but only the limit decides whether the hold is paused. The recovery is paused from that row until the next reading, since a gap is never healthy time.
+
+So where readings keep coming further apart than the limit, no hold is met and no recovery ends, and either can hide needless pages. If ten readings in a row come that way, a warning says where the first such stretch starts. It's on the first screen, and comes back after each `h` or `r`.
+
+### The hour that comes twice
+When the clocks go back, an hour of local times comes twice. The second hour starts where the rows' time steps back, or where one time has two different values. If the rows show neither, they're all taken to be in the first hour, and a second row for one time is a repeat. The exception is a file whose readings usually come an hour or more apart: if that hour has just one time in it, two rows for that time are an hour apart. **This can put readings an hour out,** as when a file starts in the second hour, an outage hides the change, or an hourly file has a doubled row there. An incident's time is in the first hour, unless it would then not end after it starts. Times with offsets, such as `2026-11-01T01:10:00-05:00`, avoid all of this, and so do Unix times.
+
 ## Riding out a dip
 With a recovery of 0s, one healthy reading clears an alert, so a flapping incident pages again and again. A longer recovery removes those repeats without making any page later. It's counted from the first healthy reading, and the alert clears at the first healthy reading where it has lasted that long. Until then the alert is still firing, on the chart and in every score. A reading in breach meanwhile sends no page, and the recovery starts over. Before a page, one healthy reading still resets the hold.
 
@@ -57,7 +126,7 @@ It has a cost: an incident that begins during a recovery gets no page of its own
 The recovery is pinned and swapped with its rule, and saved as `recovery_seconds`. A saved rule without that opens with 0s.
 
 ## Finding the best rules
-`f` tries the current threshold and 30 steps on each side, with the windows and holds up to 1h, or up to 60 usual intervals if that's longer. It keeps your direction, recovery, gap limit and night hours. This is what it lists for the made-up month:
+`f` tries the current threshold and 30 steps on each side, with the windows and holds up to 1h, or up to 60 usual intervals if that's longer. It keeps your direction, recovery, gap limit and night hours. This is what it lists for the made-up month, if you run `tmp/main` and press `f`:
 
                                   already           needless    at           time
     threshold window hold detected firing    lag noise pages night repeats firing
@@ -78,39 +147,15 @@ The quietest rule that detects something comes first. Each later row detects mor
 
 ↑ ↓ move, and Enter makes that rule current. If that changes your rule and nothing is pinned, the old one is pinned for comparison. Esc closes the list or cancels the search, and changes nothing. The list says that better rules may lie beyond if a rule at the highest or lowest threshold tried has the same noise, detected and lag as a listed one, unless a listed rule detects every incident with no noise and no lag. Then make the step coarser or move the threshold, and press `f` again.
 
-**These rules are fitted to this recording.** Out of thousands, some will suit a few incidents by luck, and do worse on the next ones. So before you rely on a rule, save it, and try it on a recording that the search hasn't seen:
-
-    tmp/main june.csv june-incidents.csv --save found.json     # press f, Enter, s and q
-    tmp/main july.csv july-incidents.csv --rule found.json     # see how it scores
-
-## The files
-readings.csv has a time and a value in each row. An empty value, `NaN` or `null` is a missing reading.
-
-    time,latency ms
-    2026-06-01T03:00:00Z,212
-    2026-06-01T03:01:00Z,
-    2026-06-01T03:02:00Z,640.5
-
-incidents.csv has a start, an end and perhaps a name.
-
-    start,end,name
-    2026-06-01T03:01:00Z,2026-06-01T03:20:00Z,Database failover
-
-Headers are optional, and semicolons, tabs or bars may stand for the commas. A time is ISO 8601, or Unix seconds or milliseconds. A plain number is always Unix time, so write 2026-06-01 and not 20260601. Values are kept to six decimal places, and must be within 9.2e12 of zero.
-
-When the clocks go back, an hour of local times comes twice. The second hour starts where the rows' time steps back, or where one time has two different values. If the rows show neither, they're all taken to be in the first hour, and a second row for one time is a repeat. The exception is a file whose readings usually come an hour or more apart: if that hour has just one time in it, two rows for that time are an hour apart. **This can put readings an hour out,** as when a file starts in the second hour, an outage hides the change, or an hourly file has a doubled row there. An incident's time is in the first hour, unless it would then not end after it starts. Times with offsets, such as `2026-11-01T01:10:00-05:00`, avoid all of this, and so do Unix times.
-
-A silence of more than 1.5 times the usual interval of the first ten rows is a gap, drawn as ░. If your readings come irregularly or change pace, set that limit yourself, as in `--gap 10m`. Such a silence pauses a breach: it doesn't end it, and doesn't count toward the hold or the recovery. A row with no value starts a gap at once, whatever the limit, but only the limit decides whether the hold is paused. The recovery is paused from that row until the next reading, since a gap is never healthy time.
-
-So where readings keep coming further apart than the limit, no hold is met and no recovery ends, and either can hide needless pages. If ten readings in a row come that way, a warning says where the first such stretch starts. It's on the first screen, and comes back after each `h` or `r`.
+**These rules are fitted to this recording.** Out of thousands, some will suit a few incidents by luck, and do worse on the next ones. So before you rely on a rule, choose it with Enter and save it with `s`. Then open a recording that the search hasn't seen, with `--rule` and the saved file, and see how it scores there.
 
 ## What's proved
-These rules are proved for any readings, incidents and rule. The proofs don't rule out a crash, since arithmetic and indexes that aren't proved safe are checked as the program runs.
+A test tries some inputs, but a proof covers them all. The rules below are proved for any readings, incidents and rule. The proofs don't rule out a crash, since arithmetic and indexes that aren't proved safe are checked as the program runs.
 
 Three jobs are only tested, throughout:
-- Reading the files, the options and what you type. That includes placing local times, finding the empty rows and the recording's end, and choosing the rule that you start with.
-- What each key does, apart from the limits on Enter and `y` below.
-- Drawing and wording the results, including percentages, zooming and panning.
+- The first is reading the files, the options and what you type. That includes placing local times, finding the empty rows and the recording's end, and choosing the rule that you start with.
+- The second is what each key does, apart from the limits on Enter and `y` below.
+- The third is drawing and wording the results, including percentages, zooming and panning.
 
 ### When it pages
 - Every reading that was read is replayed, in order, and none is made up. Two values for one moment are refused.
@@ -148,8 +193,8 @@ Three jobs are only tested, throughout:
 - A file is replaced only straight after you press `y`, and nothing but saving changes a file. That you're asked first, and that it won't save over an input, are only tested.
 
 ## What else is tested
-Scoring is compared with two slow models, which both vary the recovery. One has a reading each minute. The other has uneven readings and empty rows, and varies the gap limit, the night and the zone, and it checks repeats and every total. The chart's lanes of incidents, gaps and pages are checked column by column, after random zooming and panning. The value axis's labels are read back on random values, to check that they differ and that each is right to its last digit. Files around a change of the clocks are read with and without repeated and empty rows.
+Scoring is compared with two slow models, which both vary the recovery. One has a reading each minute. The other has uneven readings and empty rows, and varies the gap limit, the night and the zone, and it checks repeats and every total. The chart's lanes of incidents, gaps and pages are checked column by column, after random zooming and panning. The value axis's labels are read back on random values, to check that they differ and that each is right to its last digit. Files around a change of the clocks are read with and without repeated and empty rows. The first example above is run as a test too.
 
 A test tunes a month of one-second readings, or 2.6 million. At that size a key takes about a third of a second, or twice that if the axis needs wider labels, and it needs about 500 MB.
 
-Another times the search, and how soon Esc cancels it. The made-up month takes under half a second. 90 days of noisy 15-second readings take about 4 seconds on four cores, or 13 on one, with or without a recovery. By hand, the month of one-second readings took about 50 seconds on four cores, and Esc still answered in under half a second.
+Another test times the search, and how soon Esc cancels it. The made-up month takes under half a second. 90 days of noisy 15-second readings take about 4 seconds on four cores, or 13 on one, with or without a recovery. By hand, the month of one-second readings took about 50 seconds on four cores, and Esc still answered in under half a second.

@@ -55,6 +55,39 @@ fn screen_after(keys: Str) -> Text {
   last_screen()
 }
 
+// The README's example
+
+const example_readings: [u8] = embed "../example/readings.csv"
+const example_incidents: [u8] = embed "../example/incidents.csv"
+
+test "the example gives the score and the saved rule that the README shows" {
+  run_as_written()
+  Fs.files["load.csv"] = copy example_readings
+  Fs.files["incidents.csv"] = copy example_incidents
+  expect screen_after("t500\rphs").contains("""
+                         now pinned  Incidents     now              pinned
+    ▲ Caught             1/1    1/1  1 DB failover 1m late          0s late
+       already firing      0      0
+      Missed               0      0
+      Worst delay         1m     0s
+    ! Needless pages       0      1
+    ☾  at night            0      1
+    △ Repeat pages         0      0
+    ━ Time firing      25.0%  41.7%
+    """)
+  expect Fs.files["alert-rule.json"].utf8_lossy().trim_end() == """
+    \{
+      "direction": "above",
+      "threshold": 500.000000,
+      "window_seconds": 0,
+      "hold_seconds": 60,
+      "recovery_seconds": 0,
+      "gap_after_seconds": 90,
+      "night": "22:00-07:00"
+    }
+    """
+}
+
 // Starting and stopping
 
 test "q quits, and the terminal is put back" {
